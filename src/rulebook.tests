@@ -1,0 +1,38 @@
+fn with_back_tuck() -> Rulebook {
+  var rules = Rulebook(8)
+  rules.add_group("acro", 5)
+  rules.add_group("dance", none)
+  rules.add_skill(Skill { name: "back tuck", value: 0.3, group: "acro" })
+  rules
+}
+
+test "a rulebook keeps what it's given" {
+  rules = with_back_tuck()
+  expect rules.overall_cap == 8
+  expect rules.group_cap("acro") == 5
+  expect rules.group_cap("dance") is none
+  expect rules.skills.get("back tuck") == Skill { name: "back tuck", value: 0.3, group: "acro" }
+}
+
+test "a group can't be listed twice" {
+  var rules = with_back_tuck()
+  expect rules.add_group(each("acro", "dance"), 1) fails :duplicate_group(_)
+  expect rules == with_back_tuck()
+}
+
+test "a skill can't be listed twice, even in another spelling" {
+  var rules = with_back_tuck()
+  name = each("back tuck", "Back Tuck", " back tuck ")
+  expect rules.add_skill(Skill { name, value: 0.4, group: "dance" }) fails :duplicate_skill(_)
+  expect rules == with_back_tuck()
+}
+
+test "a skill needs a name and a listed group" {
+  var rules = with_back_tuck()
+  expect rules.add_skill(Skill { name: " ", value: 0.1, group: "acro" }) fails :blank_skill_name
+  expect rules.add_skill(Skill { name: "leap", value: 0.1, group: "Dance" }) fails :unknown_group(
+    "leap",
+    "Dance",
+  )
+  expect rules == with_back_tuck()
+}
