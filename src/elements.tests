@@ -1,0 +1,39 @@
+import ./helpers { beam_rules, perform }
+
+fn verdicts(rules: Rulebook, shorthand: Str) -> List<Verdict> {
+  credit(rules, perform(shorthand)).verdicts
+}
+
+test "an empty routine has nothing to count" {
+  expect credit(beam_rules(), perform("")) == Credit { verdicts: [], counted: [] }
+}
+
+test "a skill counts once, and its repeats take no place under a cap" {
+  expect verdicts(beam_rules(overall: 2), "layout layout turn layout")
+    == [:counted, :repeat(0), :counted, :repeat(0)]
+}
+
+test "an unrecognized attempt doesn't use the skill up" {
+  expect verdicts(beam_rules(), "tuck? tuck tuck? tuck")
+    == [:unrecognized, :counted, :unrecognized, :repeat(1)]
+}
+
+test "each element that's squeezed out names the cap that did it" {
+  result = credit(beam_rules(overall: 2, acro: 1), perform("turn tuck leap layout"))
+  expect result.verdicts == [:routine_full, :group_full, :counted, :counted]
+  expect result.counted.map(skill => skill.name) == ["layout", "leap"]
+}
+
+test "a repeat of a squeezed-out skill is still a repeat" {
+  expect verdicts(beam_rules(acro: 1), "flic layout flic") == [:group_full, :counted, :repeat(0)]
+}
+
+test "a tie goes to the element that was recognized first" {
+  expect verdicts(beam_rules(overall: 1), "tuck? leap tuck")
+    == [:unrecognized, :counted, :routine_full]
+}
+
+test "only a recognized element has to be in the table" {
+  expect verdicts(beam_rules(), "wobble?") == [:unrecognized]
+  expect verdicts(beam_rules(), "tuck wobble") fails UnknownSkill { position: 1, skill: "wobble" }
+}

@@ -1,0 +1,23 @@
+import ./routine { Element }
+import ./rulebook { Cap, Rulebook, Skill }
+
+pub fn beam_rules(overall: Cap = none, acro: Cap = none, dance: Cap = none) -> Rulebook {
+  var rules = Rulebook(overall)
+  rules.add_group("acro", acro)
+  rules.add_group("dance", dance)
+  rules.add_skill(Skill { name: "layout", value: 0.5, group: "acro" })
+  rules.add_skill(Skill { name: "tuck", value: 0.3, group: "acro" })
+  rules.add_skill(Skill { name: "flic", value: 0.2, group: "acro" })
+  rules.add_skill(Skill { name: "leap", value: 0.3, group: "dance" })
+  rules.add_skill(Skill { name: "turn", value: 0.1, group: "dance" })
+  rules
+}
+
+// In "flic+ layout? turn", the flic flows into the layout, which isn't recognized.
+pub fn perform(shorthand: Str) -> List<Element> {
+  shorthand.words().map(word => Element {
+    skill: word.trim_suffix("+").trim_suffix("?"),
+    is_recognized: not word.contains("?"),
+    flows_into_next: word.ends_with("+"),
+  })
+}
