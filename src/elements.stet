@@ -1,7 +1,7 @@
 // Decides which of a routine's elements count, and why the others don't.
 import ./routine { Element }
 import ./rulebook { Rulebook, Skill }
-import ./selection { Selection }
+import ./selection { Selection, is_allowed, loses_overall, loses_to_group, worth }
 
 pub type Verdict =
   | counted
@@ -27,9 +27,83 @@ pub UnknownSkill is Shown {
   }
 }
 
+spec fn performs(element: Element, name: Str) -> Bool {
+  element.is_recognized and element.skill == name
+}
+
+spec fn is_first(routine: [Element], position: Int, name: Str) -> Bool {
+  0 <= position < routine.size
+    and performs(routine[position], name)
+    and every earlier in 0..position { not performs(routine[earlier], name) }
+}
+
+pub spec fn has_unknown_skill(rules: Rulebook, routine: [Element]) -> Bool {
+  any element in routine {
+    element.is_recognized and not rules.skills.has(element.skill)
+  }
+}
+
+// These skills could count together: they fit the caps, and each was performed and recognized.
+pub spec fn could_count(rules: Rulebook, routine: [Element], skills: [Skill]) -> Bool {
+  is_allowed(rules, skills) and every skill in skills {
+    rules.skills.get(skill.name) == skill
+      and any element in routine { performs(element, skill.name) }
+  }
+}
+
+pub spec fn is_true_verdict(
+  rules: Rulebook,
+  routine: [Element],
+  counted: [Skill],
+  position: Int,
+  verdict: Verdict,
+) -> Bool {
+  element = routine.get(position) else return false
+  if not element.is_recognized { return verdict is :unrecognized }
+  skill = rules.skills.get(element.skill) else return false
+  is_new = is_first(routine, position, element.skill)
+  match verdict {
+    :unrecognized => false
+    :repeat(first) => first < position and is_first(routine, first, element.skill)
+    :counted => is_new and counted.has(skill)
+    :group_full => is_new and not counted.has(skill) and loses_to_group(rules, counted, skill)
+    :routine_full => is_new and not counted.has(skill) and loses_overall(rules, counted, skill)
+  }
+}
+
 pub fn credit(rules: Rulebook, routine: [Element]) -> Credit {
+  claim fails == has_unknown_skill(rules, routine)
+  claim if succeeds { could_count(rules, routine, result.counted) }
+
+  // No other choice is worth more.
+  claim if succeeds {
+    every other: List<Skill> {
+      if could_count(rules, routine, other) { worth(other) <= worth(result.counted) }
+    }
+  }
+
+  // Each element has a verdict, and it's true.
+  claim if succeeds {
+    result.verdicts.size == routine.size and every position, verdict in result.verdicts {
+      is_true_verdict(rules, routine, result.counted, position, verdict)
+    }
+  }
+
   var first_positions = Map<Text, Size>(), offered = List<Skill>()
   for position, element in routine {
+    invariant every name, first in first_positions { is_first(routine, first, name) }
+    invariant every skill in offered {
+      rules.skills.get(skill.name) == skill and first_positions.has(skill.name)
+    }
+
+    invariant every name, _ in first_positions {
+      rules.skills.get(name) is some(skill) and offered.has(skill)
+    }
+
+    invariant every earlier in 0..position {
+      if routine[earlier].is_recognized { first_positions.has(routine[earlier].skill) }
+    }
+
     if not element.is_recognized or first_positions.has(element.skill) { continue }
     skill = rules.skills.get(element.skill)
       else fail UnknownSkill { position, skill: element.skill }
@@ -38,8 +112,19 @@ pub fn credit(rules: Rulebook, routine: [Element]) -> Credit {
   }
 
   chosen = Selection.best(rules, offered)
+  prove every other: List<Skill> {
+    if could_count(rules, routine, other) { worth(other) <= worth(chosen.skills) }
+  } by {
+    selection.no_choice_is_better(rules, chosen.skills, other)
+  }
+
   var verdicts = List<Verdict>()
   for position, element in routine {
+    invariant verdicts.size == position
+    invariant every earlier, verdict in verdicts {
+      is_true_verdict(rules, routine, chosen.skills, earlier, verdict)
+    }
+
     verdicts.push(
       if not element.is_recognized {
         :unrecognized
