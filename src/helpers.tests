@@ -1,8 +1,13 @@
 import ./routine { Element }
-import ./rulebook { Cap, Rulebook, Skill }
+import ./rulebook { Cap, Connection, ConnectionsPay, Rulebook, Skill }
 
-pub fn beam_rules(overall: Cap = none, acro: Cap = none, dance: Cap = none) -> Rulebook {
-  var rules = Rulebook(overall)
+pub fn beam_rules(
+  overall: Cap = none,
+  acro: Cap = none,
+  dance: Cap = none,
+  pay: ConnectionsPay = :once,
+) -> Rulebook {
+  var rules = Rulebook(overall, pay)
   rules.add_group("acro", acro)
   rules.add_group("dance", dance)
   rules.add_skill(Skill { name: "layout", value: 0.5, group: "acro" })
@@ -10,6 +15,9 @@ pub fn beam_rules(overall: Cap = none, acro: Cap = none, dance: Cap = none) -> R
   rules.add_skill(Skill { name: "flic", value: 0.2, group: "acro" })
   rules.add_skill(Skill { name: "leap", value: 0.3, group: "dance" })
   rules.add_skill(Skill { name: "turn", value: 0.1, group: "dance" })
+  rules.add_connection(Connection { skills: ["flic", "layout"], bonus: 0.2 })
+  rules.add_connection(Connection { skills: ["flic", "flic"], bonus: 0.05 })
+  rules.add_connection(Connection { skills: ["leap", "flic", "layout"], bonus: 0.1 })
   rules
 }
 

@@ -10,11 +10,20 @@ pub type Cap = Size?
 
 pub data Skill { name: Text, value: Value, group: Text }
 
+// Two or more skills that earn a bonus when they're performed back to back, in this order.
+pub data Connection { skills: List<Text>, bonus: Value }
+
+// How often a connection pays, if a routine has it more than once.
+pub type ConnectionsPay = once | every_time
+
 pub type Rulebook {
   pub readonly overall_cap: Cap,
+  pub readonly connections_pay: ConnectionsPay,
   pub readonly group_caps: Map<Text, Cap> = Map(),
   pub readonly skills: Map<Text, Skill> = Map(),
+  pub readonly connections: List<Connection> = [],
   skill_name_keys: Set<Text> = Set(),
+  connected_skills: Set<List<Text>> = Set(),
 }
   claim every name, skill in @skills { skill.name == name }
 
@@ -23,6 +32,9 @@ pub type RulebookError =
   | blank_skill_name
   | duplicate_skill(skill: Text)
   | unknown_group(skill: Text, group: Text)
+  | short_connection(skills: List<Text>)
+  | duplicate_connection(skills: List<Text>)
+  | unknown_skill_in_connection(skill: Text)
 
 pub RulebookError is Shown {
   fn text(self) -> Text {
@@ -32,11 +44,21 @@ pub RulebookError is Shown {
       :duplicate_skill(skill) => "the skill \"{skill}\" is listed twice"
       :unknown_group(skill, group) =>
         "the skill \"{skill}\" is in the group \"{group}\", which isn't listed"
+      :short_connection(skills) => "the connection \"{joined(skills)}\" needs at least two skills"
+      :duplicate_connection(skills) => "the connection \"{joined(skills)}\" is listed twice"
+      :unknown_skill_in_connection(skill) =>
+        "a connection has \"{skill}\", which isn't in the table of skills"
     }
   }
 }
 
-pub fn Rulebook.new(overall_cap: Cap) -> Rulebook { Rulebook { overall_cap } }
+pub fn Connection.name(self) -> Text { joined(@skills) }
+
+fn joined(skills: [Text]) -> Text { skills.join(" + ") }
+
+pub fn Rulebook.new(overall_cap: Cap, connections_pay: ConnectionsPay = :once) -> Rulebook {
+  Rulebook { overall_cap, connections_pay }
+}
 
 pub fn Rulebook.add_group(edit self, name: Str, cap: Cap) {
   if @group_caps.has(name) { fail RulebookError.duplicate_group(name) }
@@ -53,6 +75,19 @@ pub fn Rulebook.add_skill(edit self, take skill: Skill) {
 
   @skill_name_keys.add(key)
   @skills[skill.name] = skill
+}
+
+// The connection's skills have to be added first.
+pub fn Rulebook.add_connection(edit self, take connection: Connection) {
+  skills = connection.skills
+  if skills.size < 2 { fail RulebookError.short_connection(skills) }
+  if @connected_skills.has(skills) { fail RulebookError.duplicate_connection(skills) }
+  for name in skills {
+    if not @skills.has(name) { fail RulebookError.unknown_skill_in_connection(name) }
+  }
+
+  @connected_skills.add(skills)
+  @connections.push(connection)
 }
 
 pub fn Rulebook.group_cap(self, group: Str) -> Cap { try @group_caps.get(group) }

@@ -36,3 +36,30 @@ test "a skill needs a name and a listed group" {
   )
   expect rules == with_back_tuck()
 }
+
+test "a connection needs two or more listed skills" {
+  var rules = with_back_tuck()
+  expect rules.add_connection(Connection { skills: [], bonus: 0.1 }) fails :short_connection(_)
+  expect rules.add_connection(Connection {
+    skills: ["back tuck"],
+    bonus: 0.1,
+  }) fails :short_connection(_)
+
+  expect rules.add_connection(Connection {
+    skills: ["back tuck", "leap"],
+    bonus: 0.1,
+  }) fails :unknown_skill_in_connection("leap")
+
+  expect rules == with_back_tuck()
+}
+
+test "a connection can't be listed twice, even with another bonus" {
+  var rules = with_back_tuck()
+  rules.add_connection(Connection { skills: ["back tuck", "back tuck"], bonus: 0.1 })
+  expect rules.add_connection(Connection {
+    skills: ["back tuck", "back tuck"],
+    bonus: 0.2,
+  }) fails :duplicate_connection(_)
+
+  expect rules.connections.size == 1
+}

@@ -1,0 +1,44 @@
+import ./helpers { beam_rules, perform }
+
+fn found(shorthand: Str, pay: ConnectionsPay = :once) -> List<(Text, Size, Outcome)> {
+  find_attempts(beam_rules(pay: pay), perform(shorthand))
+    .map(attempt => (attempt.connection.name(), attempt.start, attempt.outcome))
+}
+
+test "skills performed back to back earn their bonus, only in the listed order" {
+  expect found("turn flic+ layout") == [("flic + layout", 1, :earned)]
+  expect found("layout+ flic").is_empty()
+}
+
+test "a pause breaks a connection" {
+  expect found("flic layout+ turn") == [("flic + layout", 0, :broken(:pause(0)))]
+}
+
+test "an unrecognized element breaks a connection, in it or between its skills" {
+  expect found("flic?+ layout") == [("flic + layout", 0, :broken(:unrecognized(0)))]
+  expect found("flic+ layout?") == [("flic + layout", 0, :broken(:unrecognized(1)))]
+  expect found("flic+ turn?+ layout").is_empty()
+}
+
+test "the last element connects to nothing" {
+  expect found("layout flic+").is_empty()
+  expect found("").is_empty()
+}
+
+test "overlapping connections each pay" {
+  expect found("leap+ flic+ layout")
+    == [("leap + flic + layout", 0, :earned), ("flic + layout", 1, :earned)]
+  expect found("leap flic+ layout")
+    == [("leap + flic + layout", 0, :broken(:pause(0))), ("flic + layout", 1, :earned)]
+}
+
+test "an identical connection pays again only if the rulebook says so" {
+  expect found("flic+ flic+ flic") == [("flic + flic", 0, :earned), ("flic + flic", 1, :repeat(0))]
+  expect found("flic+ flic+ flic", :every_time)
+    == [("flic + flic", 0, :earned), ("flic + flic", 1, :earned)]
+}
+
+test "a broken attempt doesn't use the connection up" {
+  expect found("flic flic+ flic+ flic").map(attempt => attempt.2)
+    == [:broken(:pause(0)), :earned, :repeat(1)]
+}
