@@ -14,8 +14,54 @@ pub type Break = unrecognized(position: Size) | pause(after: Size)
 // A place where a connection's skills come one after another.
 pub data Attempt { connection: Connection, start: Size, outcome: Outcome }
 
+// From `start`, each of these skills was performed and recognized, and flowed into the next one.
+pub spec fn is_performed(routine: [Element], skills: [Text], start: Int) -> Bool {
+  0 <= start < routine.size and start + skills.size <= routine.size and every i, name in skills {
+    routine[start + i].skill == name
+      and routine[start + i].is_recognized
+      and (i == skills.size - 1 or routine[start + i].flows_into_next)
+  }
+}
+
+// How many times these skills were connected, starting before `end`.
+spec fn times_performed(routine: [Element], skills: [Text], end: Int) -> Int {
+  range_list(0, end).count(start => is_performed(routine, skills, start))
+}
+
+// The bonus for a connection that was performed this many times, in thousandths.
+spec fn due(connection: Connection, pay: ConnectionsPay, times: Int) -> Int {
+  connection.bonus.units * if pay is :once { min(times, 1) } else { times }
+}
+
+// All the bonuses that the routine is owed, in thousandths.
+pub spec fn bonuses_due(rules: Rulebook, routine: [Element]) -> Int {
+  rules.connections.sum(
+    connection => due(
+      connection,
+      rules.connections_pay,
+      times_performed(routine, connection.skills, routine.size),
+    )
+  )
+}
+
+pub spec fn bonuses_earned(attempts: [Attempt]) -> Int {
+  attempts.sum(attempt => if attempt.outcome is :earned {
+    attempt.connection.bonus.units
+  } else {
+    0
+  })
+}
+
 // The attempts are in the order that they start, and then in the rulebook's order.
 pub fn find_attempts(rules: Rulebook, routine: [Element]) -> List<Attempt> {
+  claim bonuses_earned(result) == bonuses_due(rules, routine)
+
+  // No bonus is earned across a pause, an unrecognized element or another element.
+  claim every attempt in result {
+    (attempt.outcome is :broken(_))
+      != is_performed(routine, attempt.connection.skills, attempt.start)
+  }
+
   var attempts = List<Attempt>()
   for connection in rules.connections {
     attempts.append(attempts_at(connection, rules.connections_pay, routine))
@@ -26,11 +72,25 @@ pub fn find_attempts(rules: Rulebook, routine: [Element]) -> List<Attempt> {
 }
 
 fn attempts_at(connection: Connection, pay: ConnectionsPay, routine: [Element]) -> List<Attempt> {
+  claim bonuses_earned(result)
+    == due(connection, pay, times_performed(routine, connection.skills, routine.size))
+  claim every attempt in result {
+    (attempt.outcome is :broken(_))
+      != is_performed(routine, attempt.connection.skills, attempt.start)
+  }
+
   var attempts = List<Attempt>(), first_earned: Size? = none
   for start in 0..routine.size {
+    spec times = times_performed(routine, connection.skills, start)
+
+    invariant bonuses_earned(attempts) == due(connection, pay, times)
+    invariant (first_earned is none) == (times == 0)
+
+    prove times_performed(routine, connection.skills, start + 1)
+      == times + Int(is_performed(routine, connection.skills, start))
     if not has_skills_at(routine, start, connection.skills) { continue }
-    outcome: Outcome = if first_break(routine, start, start + connection.skills.size)
-        is some(cause) {
+    end = start + connection.skills.size
+    outcome: Outcome = if first_break(routine, start, end) is some(cause) {
       :broken(cause)
     } else if pay is :once and first_earned is some(first) {
       :repeat(first)
@@ -39,6 +99,7 @@ fn attempts_at(connection: Connection, pay: ConnectionsPay, routine: [Element]) 
       :earned
     }
 
+    prove (outcome is :broken(_)) != is_performed(routine, connection.skills, start)
     attempts.push(Attempt { connection, start, outcome })
   }
 
@@ -52,6 +113,11 @@ fn has_skills_at(routine: [Element], start: Size, skills: [Text]) -> Bool {
 
 // A pause after the last element is no break, since the connection is over by then.
 fn first_break(routine: [Element], start: Size, end: Size) -> Break? {
+  proved require start <= end <= routine.size
+  claim (result is none) == every position in start..end {
+    routine[position].is_recognized and (position == end - 1 or routine[position].flows_into_next)
+  }
+
   for position in start..end {
     if not routine[position].is_recognized { return :unrecognized(position) }
     if position + 1 < end and not routine[position].flows_into_next { return :pause(position) }
