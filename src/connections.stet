@@ -1,7 +1,7 @@
 // Finds a routine's connections. This sees the routine as it was performed, and nothing of which
 // elements count, so a repeat or a cap can neither break a connection nor make one.
 import ./routine { Element }
-import ./rulebook { Connection, ConnectionsPay, Rulebook }
+import ./rulebook { Connection, ConnectionsPay, Rulebook, Value }
 
 pub type Outcome =
   | earned
@@ -13,6 +13,10 @@ pub type Break = unrecognized(position: Size) | pause(after: Size)
 
 // A place where a connection's skills come one after another.
 pub data Attempt { connection: Connection, start: Size, outcome: Outcome }
+
+pub fn Attempt.earnings(self) -> Value {
+  if @outcome is :earned { @connection.bonus } else { 0 }
+}
 
 // From `start`, each of these skills was performed and recognized, and flowed into the next one.
 pub spec fn is_performed(routine: [Element], skills: [Text], start: Int) -> Bool {

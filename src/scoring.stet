@@ -1,0 +1,75 @@
+// The library's entry point: scores a routine's difficulty under a rulebook.
+import ./connections { Attempt, bonuses_due, bonuses_earned }
+import ./elements { Verdict, could_count, has_unknown_skill, is_true_verdict }
+import ./routine { Element }
+import ./rulebook { Points, Rulebook, Skill }
+import ./selection { worth }
+
+pub data Score {
+  // One for each element, in the order performed.
+  verdicts: List<Verdict>,
+  // The skills of the counted elements, with the most valuable first.
+  counted: List<Skill>,
+  attempts: List<Attempt>,
+  element_total: Points,
+  connection_total: Points,
+  difficulty: Points,
+}
+
+pub data TooLarge {}
+
+pub TooLarge is Shown {
+  fn text(self) -> Text { "the score is too large to add up" }
+}
+
+// Fails with an `elements.UnknownSkill`, or with a `TooLarge` if the score won't fit in Points.
+pub fn score(rules: Rulebook, routine: [Element]) -> Score {
+  // The counted skills were recognized, are all different and fit the caps.
+  claim if succeeds { could_count(rules, routine, result.counted) }
+
+  // No other such choice is worth more.
+  claim if succeeds {
+    every other: List<Skill> {
+      if could_count(rules, routine, other) { worth(other) <= result.element_total.units }
+    }
+  }
+
+  // Each element has a verdict, and it's true.
+  claim if succeeds {
+    result.verdicts.size == routine.size and every position, verdict in result.verdicts {
+      is_true_verdict(rules, routine, result.counted, position, verdict)
+    }
+  }
+
+  // The score is the counted values plus the bonuses that are due, whichever elements count.
+  claim if succeeds {
+    result.element_total.units == worth(result.counted)
+      and result.connection_total.units == bonuses_due(rules, routine)
+      and result.connection_total.units == bonuses_earned(result.attempts)
+      and result.difficulty.units == result.element_total.units + result.connection_total.units
+  }
+
+  // A routine is only refused for an unknown skill, or for a score that doesn't fit.
+  claim if fails {
+    has_unknown_skill(rules, routine)
+      or (elements.credit(rules, routine) returns credit
+        and worth(credit.counted) + bonuses_due(rules, routine) > Int.max_value())
+  }
+
+  credit = elements.credit(rules, routine)
+  attempts = connections.find_attempts(rules, routine)
+  element_total = credit.counted.sum(skill => i128(skill.value.units))
+  connection_total = attempts.sum(attempt => i128(attempt.earnings().units))
+  Score {
+    verdicts: credit.verdicts,
+    counted: credit.counted,
+    attempts,
+    element_total: to_points(element_total),
+    connection_total: to_points(connection_total),
+    difficulty: to_points(element_total + connection_total),
+  }
+}
+
+fn to_points(thousandths: i128) -> Points {
+  Points.units(Int.of(thousandths) else fail TooLarge {})
+}
