@@ -1,0 +1,50 @@
+const beam: Str = embed "../examples/beam.json"
+
+// The message for the example with one mistake in it.
+fn complaint(right: Str, wrong: Str) -> Text {
+  _ = parse(beam.replace(right, wrong)) catch e { return "{e}" }
+  "accepted"
+}
+
+test "every part of the example is read" {
+  rules = parse(beam)
+  expect rules.overall_cap == 5
+  expect rules.connections_pay == :once
+  expect rules.group_cap("acro") == 3
+  expect rules.group_cap("dismount") is none
+  expect rules.skills.size == 8
+  expect rules.skills["layout"] == Skill { name: "layout", value: 0.5, group: "acro" }
+  expect rules.connections.size == 4
+  expect rules.connections[0] == Connection { skills: ["back handspring", "layout"], bonus: 0.2 }
+  expect parse(beam.replace("once", "every_time")).connections_pay == :every_time
+}
+
+test "only the groups and the skills are required" {
+  expect parse(`{"groups": [], "skills": []}`) == Rulebook(none, :once)
+  expect parse(`{"groups": []}`) fails json.Error { path: "skills", .. }
+}
+
+test "a bad field is refused, by its path" {
+  expect complaint(`"cap"`, `"kap"`)
+    == `"groups[0]": line 5: the name at column 23 isn't allowed here`
+  expect complaint(`"cap": 3`, `"cap": -1`)
+    == `"groups[0].cap": must be at least 0, and not too large`
+  expect complaint(`0.5`, `-0.5`) == `"skills[2].value": must be at least 0`
+  expect complaint(`0.5`, `0.5001`)
+    == `"skills[2].value": must have at most 3 digits after the point`
+  expect complaint(`once`, `twice`) == `"connections_pay": must be once or every_time`
+}
+
+test "tables that disagree are refused" {
+  expect complaint(`"name": "dance"`, `"name": "acro"`) == `the group "acro" is listed twice`
+  expect complaint(`"ring leap"`, `"Layout"`) == `the skill "Layout" is listed twice`
+  expect complaint(`"ring leap"`, `""`) == "a skill has no name"
+  expect complaint(`"group": "dismount"`, `"group": "exit"`)
+    == `the skill "double pike" is in the group "exit", which isn't listed`
+  expect complaint(`"layout"]`, `"lay out"]`)
+    == `a connection has "lay out", which isn't in the table of skills`
+  expect complaint(`, "layout"]`, `]`)
+    == `the connection "back handspring" needs at least two skills`
+  expect complaint(`"front aerial", "split jump"`, `"switch leap", "back tuck"`)
+    == `the connection "switch leap + back tuck" is listed twice`
+}
