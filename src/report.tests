@@ -1,0 +1,46 @@
+import ./helpers { beam_rules, perform }
+
+fn report(rules: Rulebook, shorthand: Str) -> Text {
+  routine = perform(shorthand)
+  render(rules, routine, scoring.score(rules, routine))
+}
+
+test "every kind of verdict is explained" {
+  expect report(beam_rules(overall: 2, acro: 1), "turn tuck leap layout wobble? leap") == """
+    #  Element  Group  Value  Result
+    1  turn     dance  0.100  not counted: squeezed out by the overall cap
+    2  tuck     acro   0.300  not counted: squeezed out by the acro cap
+    3  leap     dance  0.300  counted
+    4  layout   acro   0.500  counted
+    5  wobble   -          -  not counted: not recognized
+    6  leap     dance  0.300  not counted: repeats element 3
+
+    Elements     0.800
+    Connections  0.000
+    Difficulty   0.800
+
+    """
+}
+
+test "every outcome of a connection is explained" {
+  expect report(beam_rules(), "flic flic+ flic+ flic+ layout?").ends_with("""
+      #  Connection     Bonus  Result
+    1-2  flic + flic    0.050  not earned: pause after element 1
+    2-3  flic + flic    0.050  earned
+    3-4  flic + flic    0.050  not earned: already earned at 2-3
+    4-5  flic + layout  0.200  not earned: element 5 not recognized
+
+    Elements     0.200
+    Connections  0.050
+    Difficulty   0.250
+
+    """)
+}
+
+test "an empty routine has only its totals" {
+  expect report(beam_rules(), "") == "Elements     0.000\nConnections  0.000\nDifficulty   0.000\n"
+}
+
+test "a name can't send control characters to the terminal" {
+  expect not report(beam_rules(), "\u{1b}[2J?").contains("\u{1b}")
+}
