@@ -90,8 +90,6 @@ fn attempts_at(connection: Connection, pay: ConnectionsPay, routine: [Element]) 
     invariant bonuses_earned(attempts) == due(connection, pay, times)
     invariant (first_earned is none) == (times == 0)
 
-    prove times_performed(routine, connection.skills, start + 1)
-      == times + Int(is_performed(routine, connection.skills, start))
     if not has_skills_at(routine, start, connection.skills) { continue }
     end = start + connection.skills.size
     outcome: Outcome = if first_break(routine, start, end) is some(cause) {

@@ -33,10 +33,7 @@ proof fn pair_off(chosen: [Skill], other: [Skill]) {
   decreases other.size
 
   if other.find_where(skill => chosen.has(skill)) is some(j) {
-    if chosen.find(other[j]) is some(i) {
-      without_pair(chosen, other, i, j)
-      pair_off(chosen.without(i), other.without(j))
-    }
+    if chosen.find(other[j]) is some(i) { pair_off(chosen.without(i), other.without(j)) }
   } else if other.find_where(skill => group_size(chosen, skill.group) > 0) is some(j) {
     if chosen.find_where(rival => rival.group == other[j].group) is some(i) {
       without_pair(chosen, other, i, j)
@@ -44,6 +41,8 @@ proof fn pair_off(chosen: [Skill], other: [Skill]) {
     }
   } else if other.size > 0 {
     prove every skill in other { group_size(other, skill.group) > 0 }
+
+    // The lists share no group now, so each skill that's left must have lost overall.
     prove every skill in other {
       other.size <= chosen.size and every rival in chosen { rival.value >= skill.value }
     }
