@@ -15,3 +15,22 @@
 5. A repeat, or an element that a cap squeezed out, still completes a connection.
 6. The score is exactly the counted values plus the earned bonuses, and the reason that I'm given
    for each element is true.
+
+## Other rules that a user would notice
+- An unrecognized attempt doesn't use a skill up, and a broken attempt doesn't use a connection up.
+- A later performance of a skill is called a repeat even if a cap squeezed the first one out.
+- If an element's group and the whole routine are both full, the group's cap is named.
+- A skill worth 0 counts if there's room, and a cap of 0 lets nothing count.
+- Connections may overlap, and each pays: with A + B and A + B + C both listed, A, B, C earns both.
+  With `every_time`, A, A, A earns A + A twice.
+- Bonuses have no cap. With `once`, the first unbroken performance is the one that pays.
+- A connection is listed in the report wherever its skills come one after another. If it's broken,
+  the first break is named.
+- The last element's `flows_into_next` has no effect.
+- A recognized element that isn't in the table is an error, and no score is printed. An unrecognized
+  one may have any name.
+- The rules are refused if they list a group, a skill or a connection twice, name a group or a skill
+  that isn't listed, or have a blank skill name or an unknown field. Two skill names that differ only
+  in case or in spaces at either end count as one listed twice.
+- A routine is UTF-8. Its columns may come in any order, other columns are ignored, and spaces
+  around a cell are dropped. A mark may also be true or false, Y or N, or 1 or 0, but not empty.
