@@ -30,7 +30,7 @@
 - A recognized element that isn't in the table is an error, and no score is printed. An unrecognized
   one may have any name.
 - The rules are refused if they list a group, a skill or a connection twice, name a group or a skill
-  that isn't listed, or have a blank skill name or an unknown field. Two skill names that differ only
-  in case or in spaces at either end count as one listed twice.
+  that isn't listed, or have an unknown field. A skill's name can't be blank, or begin or end with a
+  space, and two that differ only in case count as one listed twice.
 - A routine is UTF-8. Its columns may come in any order, other columns are ignored, and spaces
   around a cell are dropped. A mark may also be true or false, Y or N, or 1 or 0, but not empty.

@@ -30,6 +30,7 @@ pub type Rulebook {
 pub type RulebookError =
   | duplicate_group(group: Text)
   | blank_skill_name
+  | padded_skill_name(skill: Text)
   | duplicate_skill(skill: Text)
   | unknown_group(skill: Text, group: Text)
   | short_connection(skills: List<Text>)
@@ -41,6 +42,7 @@ pub RulebookError is Shown {
     match self {
       :duplicate_group(group) => "the group \"{group}\" is listed twice"
       :blank_skill_name => "a skill has no name"
+      :padded_skill_name(skill) => "the skill \"{skill}\" begins or ends with a space"
       :duplicate_skill(skill) => "the skill \"{skill}\" is listed twice"
       :unknown_group(skill, group) =>
         "the skill \"{skill}\" is in the group \"{group}\", which isn't listed"
@@ -71,6 +73,9 @@ pub fn Rulebook.add_skill(edit self, take skill: Skill) {
   key = unicode.name_key(skill.name)
   if key.is_empty() { fail RulebookError.blank_skill_name }
   if @skill_name_keys.has(key) { fail RulebookError.duplicate_skill(skill.name) }
+
+  // A routine file's cells are trimmed, so it could never name such a skill.
+  if unicode.trim(skill.name) != skill.name { fail RulebookError.padded_skill_name(skill.name) }
   if not @group_caps.has(skill.group) { fail RulebookError.unknown_group(skill.name, skill.group) }
 
   @skill_name_keys.add(key)

@@ -39,6 +39,8 @@ test "tables that disagree are refused" {
   expect complaint(`"name": "dance"`, `"name": "acro"`) == `the group "acro" is listed twice`
   expect complaint(`"ring leap"`, `"Layout"`) == `the skill "Layout" is listed twice`
   expect complaint(`"ring leap"`, `""`) == "a skill has no name"
+  expect complaint(`"ring leap"`, `"ring leap "`)
+    == `the skill "ring leap " begins or ends with a space`
   expect complaint(`"group": "dismount"`, `"group": "exit"`)
     == `the skill "double pike" is in the group "exit", which isn't listed`
   expect complaint(`"layout"]`, `"lay out"]`)
