@@ -10,8 +10,17 @@ fn capped(overall: Cap, acro: Cap, dance: Cap) -> Rulebook {
 fn acro(name: Str, value: Value) -> Skill { Skill { name, value, group: "acro" } }
 fn dance(name: Str, value: Value) -> Skill { Skill { name, value, group: "dance" } }
 
+// `Selection.best` requires the offered skills to be in the rulebook, so this lists them first.
+fn choose(take rules: Rulebook, offered: [Skill]) -> List<Skill> {
+  for skill in offered {
+    if not rules.skills.has(skill.name) { rules.add_skill(skill) }
+  }
+
+  Selection.best(rules, offered).skills
+}
+
 fn chosen_names(rules: Rulebook, offered: [Skill]) -> List<Text> {
-  Selection.best(rules, offered).skills.map(skill => skill.name)
+  choose(rules, offered).map(skill => skill.name)
 }
 
 test "a later, more valuable skill takes the place of an earlier one" {
@@ -70,7 +79,7 @@ test "no subset within the caps is worth more" (
     allowed.push(subset)
   }
 
-  chosen = Selection.best(capped(overall, acro_cap, dance_cap), offered).skills
+  chosen = choose(capped(overall, acro_cap, dance_cap), offered)
   expect allowed.has(chosen.sorted_by(skill => skill.name[..]))
   expect chosen.sum(skill => skill.value.units) == best
 }
