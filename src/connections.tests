@@ -20,6 +20,25 @@ test "an unrecognized element breaks a connection, in it or between its skills" 
   expect found("flic+ turn?+ layout").is_empty()
 }
 
+test "the first break is named, and an element comes before the pause that follows it" {
+  expect found("flic? layout") == [("flic + layout", 0, :broken(:unrecognized(0)))]
+  expect found("flic layout?") == [("flic + layout", 0, :broken(:pause(0)))]
+  expect found("leap+ flic? layout?").map(attempt => attempt.2)
+    == [:broken(:unrecognized(1)), :broken(:unrecognized(1))]
+  expect found("leap flic layout").map(attempt => attempt.2)
+    == [:broken(:pause(0)), :broken(:pause(1))]
+}
+
+test "attempts that start at the same element are in the rulebook's order" {
+  // That isn't the order of their bonuses, their sizes or their names, either way around.
+  var rules = beam_rules()
+  rules.add_connection(Connection { skills: ["flic", "layout", "turn", "leap"], bonus: 0.3 })
+  rules.add_connection(Connection { skills: ["flic", "layout", "turn"], bonus: 0.1 })
+  attempts = find_attempts(rules, perform("flic+ layout+ turn+ leap"))
+  expect attempts.map(attempt => attempt.connection.name())
+    == ["flic + layout", "flic + layout + turn + leap", "flic + layout + turn"]
+}
+
 test "the last element connects to nothing" {
   expect found("layout flic+").is_empty()
   expect found("").is_empty()

@@ -37,6 +37,17 @@ test "every outcome of a connection is explained" {
     """)
 }
 
+test "a repeated connection names all the elements that earned it" {
+  expect report(beam_rules(), "turn leap+ flic+ layout leap+ flic+ layout").contains("""
+      #  Connection            Bonus  Result
+    2-4  leap + flic + layout  0.100  earned
+    3-4  flic + layout         0.200  earned
+    5-7  leap + flic + layout  0.100  not earned: already earned at 2-4
+    6-7  flic + layout         0.200  not earned: already earned at 3-4
+
+    """)
+}
+
 test "an empty routine has only its totals" {
   expect report(beam_rules(), "") == "Elements     0.000\nConnections  0.000\nDifficulty   0.000\n"
 }
