@@ -27,6 +27,31 @@ pub type Rulebook {
 }
   claim every name, skill in @skills { skill.name == name }
 
+  // Each skill's group is listed, so none escapes its cap.
+  claim every _, skill in @skills { @group_caps.has(skill.group) }
+
+  // No skill is there under two spellings, which could each earn its value.
+  claim every name, _ in @skills {
+    every other, _ in @skills {
+      name == other or unicode.name_key(name) != unicode.name_key(other)
+    }
+  }
+
+  // No connection is there twice, which would let it pay twice.
+  claim @connections.all_distinct(connection => connection.skills)
+  claim every connection in @connections {
+    connection.skills.size >= 2 and every name in connection.skills { @skills.has(name) }
+  }
+
+  // The two sets are only indexes of the tables.
+  claim every name, _ in @skills { @skill_name_keys.has(unicode.name_key(name)) }
+  claim every key in @skill_name_keys {
+    any name, _ in @skills { unicode.name_key(name) == key }
+  }
+  claim every skills: List<Text> {
+    @connected_skills.has(skills) == @connections.any(connection => connection.skills == skills)
+  }
+
 pub type RulebookError =
   | duplicate_group(group: Text)
   | blank_skill_name
