@@ -84,16 +84,46 @@ pub fn Connection.name(self) -> Text { joined(@skills) }
 fn joined(skills: [Text]) -> Text { skills.join(" + ") }
 
 pub fn Rulebook.new(overall_cap: Cap, connections_pay: ConnectionsPay = :once) -> Rulebook {
+  claim result.overall_cap == overall_cap and result.connections_pay == connections_pay
+  claim result.group_caps.is_empty() and result.skills.is_empty() and result.connections.is_empty()
+
   Rulebook { overall_cap, connections_pay }
 }
 
+// Each `add_` method says just when it refuses, that it otherwise stores what it's given, and that
+// it changes nothing else.
 pub fn Rulebook.add_group(edit self, name: Str, cap: Cap) {
+  claim fails == (old @group_caps).has(name)
+  claim if fails { identical(self, old self) }
+  claim if succeeds { @group_caps.get(name) is some(stored) and stored == cap }
+  claim every other: Text {
+    other == name or @group_caps.get(other) == (old @group_caps).get(other)
+  }
+
+  claim identical(self, Rulebook { ..old self, group_caps: @group_caps })
+
   if @group_caps.has(name) { fail RulebookError.duplicate_group(name) }
   @group_caps[name] = cap
 }
 
 // The skill's group has to be added first, so that a misspelled group can't escape its cap.
 pub fn Rulebook.add_skill(edit self, take skill: Skill) {
+  claim fails
+    == (unicode.name_key(skill.name).is_empty()
+      or unicode.trim(skill.name) != skill.name
+      or not @group_caps.has(skill.group)
+      or any name, _ in old @skills { unicode.name_key(name) == unicode.name_key(skill.name) })
+  claim if fails { identical(self, old self) }
+  claim if succeeds {
+    not (old @skills).has(skill.name) and @skills.get(skill.name) == skill
+  }
+
+  claim every other: Text {
+    other == skill.name or @skills.get(other) == (old @skills).get(other)
+  }
+
+  claim identical(self, Rulebook { ..old self, skills: @skills, skill_name_keys: @skill_name_keys })
+
   // "Back tuck" beside "back tuck" would let one skill earn its value under each spelling.
   key = unicode.name_key(skill.name)
   if key.is_empty() { fail RulebookError.blank_skill_name }
@@ -109,6 +139,18 @@ pub fn Rulebook.add_skill(edit self, take skill: Skill) {
 
 // The connection's skills have to be added first.
 pub fn Rulebook.add_connection(edit self, take connection: Connection) {
+  claim fails
+    == (connection.skills.size < 2
+      or (old @connections).any(other => other.skills == connection.skills)
+      or connection.skills.any(name => not @skills.has(name)))
+  claim if fails { identical(self, old self) }
+  claim if succeeds { @connections == old @connections + [connection] }
+  claim identical(self, Rulebook {
+    ..old self,
+    connections: @connections,
+    connected_skills: @connected_skills,
+  })
+
   skills = connection.skills
   if skills.size < 2 { fail RulebookError.short_connection(skills) }
   if @connected_skills.has(skills) { fail RulebookError.duplicate_connection(skills) }
