@@ -27,6 +27,51 @@ pub spec fn is_performed(routine: [Element], skills: [Text], start: Int) -> Bool
   }
 }
 
+spec fn is_first_performance(routine: [Element], skills: [Text], start: Int) -> Bool {
+  is_performed(routine, skills, start)
+    and every earlier in 0..start { not is_performed(routine, skills, earlier) }
+}
+
+// From `start`, the elements have these names, however they were marked.
+pub spec fn is_attempted(routine: [Element], skills: [Text], start: Int) -> Bool {
+  0 <= start < routine.size
+    and start + skills.size <= routine.size
+    and every i, name in skills { routine[start + i].skill == name }
+}
+
+// Of the elements in start..end, this went wrong, and nothing did before it.
+spec fn is_first_break(routine: [Element], start: Int, end: Int, cause: Break) -> Bool {
+  position = match cause {
+    :unrecognized(position) | :pause(position) => position
+  }
+
+  if not (0 <= start <= position < end <= routine.size) { return false }
+  element = routine[position]
+  (every earlier in start..position {
+    routine[earlier].is_recognized and routine[earlier].flows_into_next
+  })
+    and match cause {
+      :unrecognized(_) => not element.is_recognized
+      :pause(_) => element.is_recognized and not element.flows_into_next and position < end - 1
+    }
+}
+
+// The connection's skills are where the attempt says, and its outcome is the right one.
+pub spec fn is_true_attempt(routine: [Element], pay: ConnectionsPay, attempt: Attempt) -> Bool {
+  skills = attempt.connection.skills
+  start = attempt.start
+  is_attempted(routine, skills, start) and match attempt.outcome {
+    :earned => is_performed(routine, skills, start)
+      and (pay is :every_time or is_first_performance(routine, skills, start))
+    :repeat(first) => is_performed(routine, skills, start)
+      and pay is :once
+      and first < start
+      and is_first_performance(routine, skills, first)
+    :broken(cause) => not is_performed(routine, skills, start)
+      and is_first_break(routine, start, start + skills.size, cause)
+  }
+}
+
 // How many times these skills were connected, starting before `end`.
 spec fn times_performed(routine: [Element], skills: [Text], end: Int) -> Int {
   range_list(0, end).count(start => is_performed(routine, skills, start))
@@ -66,6 +111,11 @@ pub fn find_attempts(rules: Rulebook, routine: [Element]) -> List<Attempt> {
       != is_performed(routine, attempt.connection.skills, attempt.start)
   }
 
+  claim every attempt in result {
+    rules.connections.has(attempt.connection)
+      and is_true_attempt(routine, rules.connections_pay, attempt)
+  }
+
   var attempts = List<Attempt>()
   for connection in rules.connections {
     attempts.append(attempts_at(connection, rules.connections_pay, routine))
@@ -83,12 +133,20 @@ fn attempts_at(connection: Connection, pay: ConnectionsPay, routine: [Element]) 
       != is_performed(routine, attempt.connection.skills, attempt.start)
   }
 
+  claim every attempt in result {
+    attempt.connection == connection and is_true_attempt(routine, pay, attempt)
+  }
+
   var attempts = List<Attempt>(), first_earned: Size? = none
   for start in 0..routine.size {
     spec times = times_performed(routine, connection.skills, start)
 
     invariant bonuses_earned(attempts) == due(connection, pay, times)
     invariant (first_earned is none) == (times == 0)
+    invariant match first_earned {
+      some(first) => first < start and is_first_performance(routine, connection.skills, first)
+      none => every earlier in 0..start { not is_performed(routine, connection.skills, earlier) }
+    }
 
     if not has_skills_at(routine, start, connection.skills) { continue }
     end = start + connection.skills.size
@@ -119,6 +177,8 @@ fn first_break(routine: [Element], start: Size, end: Size) -> Break? {
   claim (result is none) == every position in start..end {
     routine[position].is_recognized and (position == end - 1 or routine[position].flows_into_next)
   }
+
+  claim if result is some(cause) { is_first_break(routine, start, end, cause) }
 
   for position in start..end {
     if not routine[position].is_recognized { return :unrecognized(position) }

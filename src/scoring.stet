@@ -1,5 +1,5 @@
 // The library's entry point: scores a routine's difficulty under a rulebook.
-import ./connections { Attempt, bonuses_due, bonuses_earned }
+import ./connections { Attempt, bonuses_due, bonuses_earned, is_true_attempt }
 import ./elements { Verdict, could_count, has_unknown_skill, is_true_verdict }
 import ./routine { Element }
 import ./rulebook { Points, Rulebook, Skill }
@@ -38,6 +38,14 @@ pub fn score(rules: Rulebook, routine: [Element]) -> Score {
   claim if succeeds {
     result.verdicts.size == routine.size and every position, verdict in result.verdicts {
       is_true_verdict(rules, routine, result.counted, position, verdict)
+    }
+  }
+
+  // Each attempt is at one of the rulebook's connections, and its outcome is true.
+  claim if succeeds {
+    every attempt in result.attempts {
+      rules.connections.has(attempt.connection)
+        and is_true_attempt(routine, rules.connections_pay, attempt)
     }
   }
 
