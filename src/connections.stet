@@ -33,7 +33,7 @@ spec fn is_first_performance(routine: [Element], skills: [Text], start: Int) -> 
 }
 
 // From `start`, the elements have these names, however they were marked.
-pub spec fn is_attempted(routine: [Element], skills: [Text], start: Int) -> Bool {
+spec fn is_attempted(routine: [Element], skills: [Text], start: Int) -> Bool {
   0 <= start < routine.size
     and start + skills.size <= routine.size
     and every i, name in skills { routine[start + i].skill == name }
@@ -72,6 +72,31 @@ pub spec fn is_true_attempt(routine: [Element], pay: ConnectionsPay, attempt: At
   }
 }
 
+// There's an attempt wherever the connection's skills come one after another.
+pub spec fn lists_every_attempt(
+  attempts: [Attempt],
+  routine: [Element],
+  connection: Connection,
+) -> Bool {
+  every start in 0..routine.size {
+    if is_attempted(routine, connection.skills, start) {
+      any attempt in attempts { attempt.connection == connection and attempt.start == start }
+    }
+  }
+}
+
+// The attempts are in the order that they start, and then in the rulebook's order. So none is there
+// twice.
+pub spec fn are_in_order(rules: Rulebook, attempts: [Attempt]) -> Bool {
+  every j, later in attempts {
+    every i in 0..j {
+      attempts[i].start < later.start
+        or (attempts[i].start == later.start
+          and appears_before(rules.connections, attempts[i].connection, later.connection))
+    }
+  }
+}
+
 // How many times these skills were connected, starting before `end`.
 spec fn times_performed(routine: [Element], skills: [Text], end: Int) -> Int {
   range_list(0, end).count(start => is_performed(routine, skills, start))
@@ -101,7 +126,6 @@ pub spec fn bonuses_earned(attempts: [Attempt]) -> Int {
   })
 }
 
-// The attempts are in the order that they start, and then in the rulebook's order.
 pub fn find_attempts(rules: Rulebook, routine: [Element]) -> List<Attempt> {
   claim bonuses_earned(result) == bonuses_due(rules, routine)
 
@@ -116,8 +140,20 @@ pub fn find_attempts(rules: Rulebook, routine: [Element]) -> List<Attempt> {
       and is_true_attempt(routine, rules.connections_pay, attempt)
   }
 
+  claim every connection in rules.connections { lists_every_attempt(result, routine, connection) }
+  claim are_in_order(rules, result)
+
   var attempts = List<Attempt>()
-  for connection in rules.connections {
+  for at, connection in rules.connections {
+    invariant every attempt in attempts { rules.connections[..at].has(attempt.connection) }
+    invariant every done in rules.connections[..at] { lists_every_attempt(attempts, routine, done) }
+    invariant every j, later in attempts {
+      every i in 0..j {
+        attempts[i].start != later.start
+          or appears_before(rules.connections, attempts[i].connection, later.connection)
+      }
+    }
+
     attempts.append(attempts_at(connection, rules.connections_pay, routine))
   }
 
@@ -137,12 +173,17 @@ fn attempts_at(connection: Connection, pay: ConnectionsPay, routine: [Element]) 
     attempt.connection == connection and is_true_attempt(routine, pay, attempt)
   }
 
+  claim lists_every_attempt(result, routine, connection)
+  claim result.all_distinct(attempt => attempt.start)
+
   var attempts = List<Attempt>(), first_earned: Size? = none
   for start in 0..routine.size {
     spec times = times_performed(routine, connection.skills, start)
 
     invariant bonuses_earned(attempts) == due(connection, pay, times)
     invariant (first_earned is none) == (times == 0)
+    invariant every attempt in attempts { attempt.start < start }
+    invariant attempts.all_distinct(attempt => attempt.start)
     invariant match first_earned {
       some(first) => first < start and is_first_performance(routine, connection.skills, first)
       none => every earlier in 0..start { not is_performed(routine, connection.skills, earlier) }

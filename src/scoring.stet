@@ -1,5 +1,7 @@
 // The library's entry point: scores a routine's difficulty under a rulebook.
-import ./connections { Attempt, bonuses_due, bonuses_earned, is_true_attempt }
+import ./connections {
+  Attempt, are_in_order, bonuses_due, bonuses_earned, is_true_attempt, lists_every_attempt,
+}
 import ./elements { Verdict, could_count, has_unknown_skill, is_true_verdict }
 import ./routine { Element }
 import ./rulebook { Points, Rulebook, Skill }
@@ -46,6 +48,24 @@ pub fn score(rules: Rulebook, routine: [Element]) -> Score {
     every attempt in result.attempts {
       rules.connections.has(attempt.connection)
         and is_true_attempt(routine, rules.connections_pay, attempt)
+    }
+  }
+
+  // No attempt is left out, or listed twice or out of order.
+  claim if succeeds {
+    are_in_order(rules, result.attempts) and every connection in rules.connections {
+      lists_every_attempt(result.attempts, routine, connection)
+    }
+  }
+
+  // Under `once`, no two bonuses are paid for the same skills.
+  claim if succeeds and rules.connections_pay is :once {
+    every j, later in result.attempts {
+      every i in 0..j {
+        if result.attempts[i].outcome is :earned and later.outcome is :earned {
+          result.attempts[i].connection.skills != later.connection.skills
+        }
+      }
     }
   }
 
