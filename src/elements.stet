@@ -1,7 +1,9 @@
 // Decides which of a routine's elements count, and why the others don't.
 import ./routine { Element }
 import ./rulebook { Rulebook, Skill }
-import ./selection { Selection, is_allowed, loses_overall, loses_to_group, worth }
+import ./selection {
+  Selection, fills_group, is_allowed, loses_overall, loses_to_group, stands_in_way, worth,
+}
 
 pub type Verdict =
   | counted
@@ -67,7 +69,26 @@ pub spec fn is_true_verdict(
     :repeat(first) => first < position and is_first(routine, first, element.skill)
     :counted => is_new and counted.has(skill)
     :group_full => is_new and not counted.has(skill) and loses_to_group(rules, counted, skill)
-    :routine_full => is_new and not counted.has(skill) and loses_overall(rules, counted, skill)
+    :routine_full => is_new
+      and not counted.has(skill)
+      and loses_overall(rules, counted, skill)
+      and not fills_group(rules, counted, skill.group)
+  }
+}
+
+// Whatever keeps a recognized skill out is worth more, or was recognized before it.
+pub spec fn ties_go_to_first(rules: Rulebook, routine: [Element], counted: [Skill]) -> Bool {
+  every position, element in routine {
+    if element.is_recognized
+        and rules.skills.get(element.skill) is some(skill)
+        and not counted.has(skill) {
+      every rival in counted {
+        if stands_in_way(rules, counted, rival, skill) {
+          rival.value > skill.value
+            or any earlier in 0..position { performs(routine[earlier], rival.name) }
+        }
+      }
+    }
   }
 }
 
@@ -89,6 +110,9 @@ pub fn credit(rules: Rulebook, routine: [Element]) -> Credit {
     }
   }
 
+  claim if succeeds { ties_go_to_first(rules, routine, result.counted) }
+  claim if succeeds { result.counted.sorted((a, b) => a.value > b.value) }
+
   var first_positions = Map<Text, Size>(), offered = List<Skill>()
   for position, element in routine {
     invariant every name, first in first_positions { is_first(routine, first, name) }
@@ -102,6 +126,13 @@ pub fn credit(rules: Rulebook, routine: [Element]) -> Credit {
 
     invariant every earlier in 0..position {
       if routine[earlier].is_recognized { first_positions.has(routine[earlier].skill) }
+    }
+
+    invariant every _, first in first_positions { first < position }
+    invariant every j, later in offered {
+      every i in 0..j {
+        first_positions[offered[i].name] < first_positions[later.name]
+      }
     }
 
     if not element.is_recognized or first_positions.has(element.skill) { continue }

@@ -2,7 +2,7 @@
 import ./connections {
   Attempt, are_in_order, bonuses_due, bonuses_earned, is_true_attempt, lists_every_attempt,
 }
-import ./elements { Verdict, could_count, has_unknown_skill, is_true_verdict }
+import ./elements { Verdict, could_count, has_unknown_skill, is_true_verdict, ties_go_to_first }
 import ./routine { Element }
 import ./rulebook { Points, Rulebook, Skill }
 import ./selection { worth }
@@ -42,6 +42,11 @@ pub fn score(rules: Rulebook, routine: [Element]) -> Score {
       is_true_verdict(rules, routine, result.counted, position, verdict)
     }
   }
+
+  claim if succeeds { ties_go_to_first(rules, routine, result.counted) }
+
+  // The most valuable counted skill comes first.
+  claim if succeeds { result.counted.sorted((a, b) => a.value > b.value) }
 
   // Each attempt is at one of the rulebook's connections, and its outcome is true.
   claim if succeeds {

@@ -30,10 +30,13 @@ pub spec fn is_allowed(rules: Rulebook, skills: [Skill]) -> Bool {
     }
 }
 
+pub spec fn fills_group(rules: Rulebook, chosen: [Skill], group: Str) -> Bool {
+  rules.group_caps.get(group) is some(some(limit)) and group_size(chosen, group) >= limit
+}
+
 // The skill's group is full, and nothing that counts in it is worth less than the skill.
 pub spec fn loses_to_group(rules: Rulebook, chosen: [Skill], skill: Skill) -> Bool {
-  rules.group_caps.get(skill.group) is some(some(limit))
-    and group_size(chosen, skill.group) >= limit
+  fills_group(rules, chosen, skill.group)
     and every rival in chosen { rival.group != skill.group or rival.value >= skill.value }
 }
 
@@ -42,6 +45,17 @@ pub spec fn loses_overall(rules: Rulebook, chosen: [Skill], skill: Skill) -> Boo
   rules.overall_cap is some(limit)
     and chosen.size >= limit
     and every rival in chosen { rival.value >= skill.value }
+}
+
+// The rival holds a place that the skill wanted: one in its group if that's full, or else any.
+pub spec fn stands_in_way(rules: Rulebook, chosen: [Skill], rival: Skill, skill: Skill) -> Bool {
+  rival.group == skill.group or not fills_group(rules, chosen, skill.group)
+}
+
+// The rival is worth more, or it's worth the same and was offered first.
+spec fn ranks_above(offered: [Skill], rival: Skill, skill: Skill) -> Bool {
+  rival.value > skill.value
+    or (rival.value == skill.value and appears_before(offered, rival, skill))
 }
 
 // Chooses the most valuable skills that fit the caps. Of two equal values, the earlier one wins.
@@ -57,8 +71,20 @@ pub fn Selection.best(rules: Rulebook, offered: [Skill]) -> Selection {
       or loses_overall(rules, result.skills, skill)
   }
 
+  claim every skill in offered {
+    result.skills.has(skill) or every rival in result.skills {
+      if stands_in_way(rules, result.skills, rival, skill) { ranks_above(offered, rival, skill) }
+    }
+  }
+
+  claim result.skills.sorted((a, b) => a.value > b.value)
+
   var selection = Selection {}
   ranked = offered.sorted_by(skill => -skill.value.units)
+  prove every j, later in ranked {
+    every i in 0..j { ranks_above(offered, ranked[i], later) }
+  }
+
   for at, skill in ranked {
     invariant is_allowed(rules, selection.skills)
     invariant every chosen in selection.skills { ranked[..at].has(chosen) }
@@ -67,6 +93,14 @@ pub fn Selection.best(rules: Rulebook, offered: [Skill]) -> Selection {
         or loses_to_group(rules, selection.skills, seen)
         or loses_overall(rules, selection.skills, seen)
     }
+
+    invariant every seen in ranked[..at] {
+      selection.skills.has(seen) or every rival in selection.skills {
+        if stands_in_way(rules, selection.skills, rival, seen) { ranks_above(offered, rival, seen) }
+      }
+    }
+
+    invariant selection.skills.sorted((a, b) => a.value > b.value)
 
     if selection.has(skill.name) or selection.is_group_full(rules, skill.group) { continue }
     if is_full(rules.overall_cap, selection.skills.size) { continue }
