@@ -45,6 +45,14 @@ pub spec fn has_unknown_skill(rules: Rulebook, routine: [Element]) -> Bool {
   }
 }
 
+// The error names the first recognized element that isn't in the table.
+pub spec fn is_first_unknown(rules: Rulebook, routine: [Element], unknown: UnknownSkill) -> Bool {
+  unknown.position < routine.size
+    and performs(routine[unknown.position], unknown.skill)
+    and not rules.skills.has(unknown.skill)
+    and not has_unknown_skill(rules, routine[..unknown.position])
+}
+
 // These skills could count together: they fit the caps, and each was performed and recognized.
 pub spec fn could_count(rules: Rulebook, routine: [Element], skills: [Skill]) -> Bool {
   is_allowed(rules, skills) and every skill in skills {
@@ -94,6 +102,7 @@ pub spec fn ties_go_to_first(rules: Rulebook, routine: [Element], counted: [Skil
 
 pub fn credit(rules: Rulebook, routine: [Element]) -> Credit {
   claim fails == has_unknown_skill(rules, routine)
+  claim if fails UnknownSkill(unknown) { is_first_unknown(rules, routine, unknown) }
   claim if succeeds { could_count(rules, routine, result.counted) }
 
   // No other choice is worth more.

@@ -2,7 +2,10 @@
 import ./connections {
   Attempt, are_in_order, bonuses_due, bonuses_earned, is_true_attempt, lists_every_attempt,
 }
-import ./elements { Verdict, could_count, has_unknown_skill, is_true_verdict, ties_go_to_first }
+import ./elements {
+  UnknownSkill, Verdict, could_count, has_unknown_skill, is_first_unknown, is_true_verdict,
+  ties_go_to_first,
+}
 import ./routine { Element }
 import ./rulebook { Points, Rulebook, Skill }
 import ./selection { worth }
@@ -88,6 +91,13 @@ pub fn score(rules: Rulebook, routine: [Element]) -> Score {
       or (elements.credit(rules, routine) returns credit
         and worth(credit.counted) + bonuses_due(rules, routine) > Int.max_value())
   }
+
+  claim (fails UnknownSkill(_)) == has_unknown_skill(rules, routine)
+  claim if fails UnknownSkill(unknown) { is_first_unknown(rules, routine, unknown) }
+
+  // The claims above are about calls that end in a score or a refusal, which every call does.
+  claim never panics
+  claim terminates
 
   credit = elements.credit(rules, routine)
   attempts = connections.find_attempts(rules, routine)
