@@ -1,18 +1,31 @@
-// A slow model, written from SPEC.md. Its few skills and values make repeats and ties common.
+// A slow model, written from SPEC.md and NOTES.md. Its few skills and values make repeats and ties
+// common. It reads only a World, and never a Rulebook, so it checks what a rulebook stores too.
+import ./elements { Verdict }
 import ./routine { Element }
 import ./rulebook { Connection, ConnectionsPay, Rulebook, Skill, Value }
 
 pub type Few = Int where 0 <= it <= 3
-pub type Flaw = clean | also_clean | paused | unrecognized
-pub data Move { skill: Few, flaw: Flaw }
-pub data Series { first: Few, second: Few, third: Few?, tenths: Few }
+pub type SkillId = Int where 0 <= it <= 5
+pub type OverallCap = Int where 0 <= it <= 5
 
+// Two of the cases are clean, so that connections often pay.
+pub table Flaw            | is_recognized: Bool | flows: Bool {
+  clean                   | true                | true
+  also_clean              | true                | true
+  paused                  | true                | false
+  unrecognized            | false               | true
+  unrecognized_and_paused | false               | false
+}
+
+pub data Move { skill: SkillId, flaw: Flaw }
+pub data Series { first: SkillId, second: SkillId, third: SkillId?, tenths: Few }
+
+// Six skills in four groups.
 pub data World {
-  tenths: [Few; 4],
-  is_acro: [Bool; 4],
-  overall: Few?,
-  acro: Few?,
-  dance: Few?,
+  tenths: [Few; 6],
+  group_of: [Few; 6],
+  overall: OverallCap?,
+  group_caps: [Few?; 4],
   series: [Series; 4],
   pay: ConnectionsPay,
 }
@@ -20,12 +33,12 @@ pub data World {
 pub fn routine(moves: [Move]) -> List<Element> {
   moves.map(move => Element {
     skill: "{move.skill}",
-    is_recognized: move.flaw is not :unrecognized,
-    flows_into_next: move.flaw is not :paused,
+    is_recognized: move.flaw.is_recognized,
+    flows_into_next: move.flaw.flows,
   })
 }
 
-fn Series.skills(self) -> List<Few> {
+fn Series.skills(self) -> List<SkillId> {
   if @third is some(third) { [@first, @second, third] } else { [@first, @second] }
 }
 
@@ -39,15 +52,14 @@ fn World.listed_series(self) -> List<Series> {
   listed
 }
 
+fn World.skill(self, id: SkillId) -> Skill {
+  Skill { name: "{id}", value: Value.units(@tenths[id] * 100), group: "g{@group_of[id]}" }
+}
+
 pub fn World.rulebook(self) -> Rulebook {
   var rules = Rulebook(@overall, @pay)
-  rules.add_group("acro", @acro)
-  rules.add_group("dance", @dance)
-  for i, tenths in @tenths {
-    group = if @is_acro[i] { "acro" } else { "dance" }
-    rules.add_skill(Skill { name: "{i}", value: Value.units(tenths * 100), group })
-  }
-
+  for group, cap in @group_caps { rules.add_group("g{group}", cap) }
+  for id in 0..6 { rules.add_skill(@skill(id)) }
   for series in @listed_series() {
     skills = series.skills().map(skill => "{skill}")
     rules.add_connection(Connection { skills, bonus: Value.units(series.tenths * 100) })
@@ -56,25 +68,61 @@ pub fn World.rulebook(self) -> Rulebook {
   rules
 }
 
-// Tries every subset of the elements.
-pub fn World.best_tenths(self, moves: [Move]) -> Int {
-  var best = 0
+fn World.is_fair(self, picked: [Move]) -> Bool {
+  if picked.any(move => not move.flaw.is_recognized) { return false }
+  if Set.of(picked.map(move => move.skill)).size < picked.size { return false }
+  if @overall is some(cap) and picked.size > cap { return false }
+  every group, cap in @group_caps {
+    picked.count(move => @group_of[move.skill] == group) <= (cap else picked.size)
+  }
+}
+
+// Tries every subset of the elements, and returns the positions in the best. An earlier element has
+// a higher bit, so of two subsets that tie, the one with the earlier element has the larger mask.
+fn World.best_positions(self, moves: [Move]) -> List<Size> {
+  var best = List<Size>(), best_tenths = 0
   for mask in 0..(1 << moves.size) {
-    var picked = List<Move>()
-    for i, move in moves {
-      if ((mask >> i) & 1) == 1 { picked.push(move) }
+    var positions = List<Size>()
+    for at in 0..moves.size {
+      if ((mask >> (moves.size - 1 - at)) & 1) == 1 { positions.push(at) }
     }
 
-    acro_count = picked.count(move => @is_acro[move.skill])
-    is_fair = picked.all(move => move.flaw is not :unrecognized)
-      and Set.of(picked.map(move => move.skill)).size == picked.size
-      and picked.size <= (@overall else picked.size)
-      and acro_count <= (@acro else picked.size)
-      and picked.size - acro_count <= (@dance else picked.size)
-    if is_fair { best = max(best, picked.sum(move => @tenths[move.skill])) }
+    picked = positions.map(at => moves[at])
+    tenths = picked.sum(move => @tenths[move.skill])
+    if tenths >= best_tenths and @is_fair(picked) {
+      best = positions
+      best_tenths = tenths
+    }
   }
 
   best
+}
+
+// The verdicts, and the skills that count.
+pub fn World.judge(self, moves: [Move]) -> (List<Verdict>, List<Skill>) {
+  best = @best_positions(moves)
+  var verdicts = List<Verdict>()
+  for at, move in moves {
+    group = @group_of[move.skill]
+    places_taken = best.count(other => @group_of[moves[other].skill] == group)
+    earlier =
+      moves[..at].find_where(other => other.skill == move.skill and other.flaw.is_recognized)
+    verdicts.push(
+      if best.has(at) {
+        :counted
+      } else if not move.flaw.is_recognized {
+        :unrecognized
+      } else if earlier is some(first) {
+        :repeat(first)
+      } else if @group_caps[group] is some(cap) and places_taken == cap {
+        :group_full
+      } else {
+        :routine_full
+      }
+    )
+  }
+
+  (verdicts, best.map(at => @skill(moves[at].skill)).sorted_by(skill => -skill.value.units))
 }
 
 // Writes the routine as text, with a bar at each break, and looks for each series in that.
@@ -83,7 +131,7 @@ pub fn World.bonus_tenths(self, moves: [Move]) -> Int {
     .map(move => match move.flaw {
       :clean | :also_clean => "{move.skill}"
       :paused => "{move.skill}|"
-      :unrecognized => "|"
+      :unrecognized | :unrecognized_and_paused => "|"
     })
     .join("")
 

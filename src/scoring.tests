@@ -37,9 +37,12 @@ test "a score that's too large is refused" {
   expect score(rules, perform(each("huge turn", "turn+ turn"))) fails TooLarge {}
 }
 
-test "the score matches a slow model" (world: World, moves: [Move; 7]) {
+test "the score matches a slow model" (world: World, moves: [Move; 8]) {
   result = score(world.rulebook(), model.routine(moves))
-  expect result.element_total.units == 100 * world.best_tenths(moves)
+  (verdicts, counted) = world.judge(moves)
+  expect result.verdicts == verdicts
+  expect result.counted == counted
+  expect result.element_total.units == counted.sum(skill => skill.value.units)
   expect result.connection_total.units == 100 * world.bonus_tenths(moves)
   expect result.difficulty == result.element_total + result.connection_total
 }
