@@ -1,8 +1,10 @@
 // A slow model, written from SPEC.md and NOTES.md. Its few skills and values make repeats and ties
 // common. It reads only a World, and never a Rulebook, so it checks what a rulebook stores too.
+import ./connections { Attempt, Break, Outcome }
 import ./elements { Verdict }
 import ./routine { Element }
-import ./rulebook { Connection, ConnectionsPay, Rulebook, Skill, Value }
+import ./rulebook { Connection, ConnectionsPay, Points, Rulebook, Skill, Value }
+import ./scoring { Score }
 
 pub type Few = Int where 0 <= it <= 3
 pub type SkillId = Int where 0 <= it <= 5
@@ -42,6 +44,29 @@ fn Series.skills(self) -> List<SkillId> {
   if @third is some(third) { [@first, @second, third] } else { [@first, @second] }
 }
 
+fn Series.connection(self) -> Connection {
+  Connection { skills: @skills().map(skill => "{skill}"), bonus: Value.units(@tenths * 100) }
+}
+
+// Random moves seldom make a connection, so these are built from a world's own series.
+pub type Phrase = single(Move) | series(index: Few, flaws: [Flaw; 3])
+
+// At most nine moves, since the model tries every subset of them.
+pub fn World.moves(self, phrases: [Phrase]) -> List<Move> {
+  var moves = List<Move>()
+  for phrase in phrases {
+    match phrase {
+      :single(move) => moves.push(move)
+      :series(index, flaws) => for i, skill in @series[index].skills() {
+        moves.push(Move { skill, flaw: flaws[i] })
+      }
+    }
+  }
+
+  moves.truncate(9)
+  moves
+}
+
 // The series without those that an earlier one already lists.
 fn World.listed_series(self) -> List<Series> {
   var listed = List<Series>()
@@ -60,11 +85,7 @@ pub fn World.rulebook(self) -> Rulebook {
   var rules = Rulebook(@overall, @pay)
   for group, cap in @group_caps { rules.add_group("g{group}", cap) }
   for id in 0..6 { rules.add_skill(@skill(id)) }
-  for series in @listed_series() {
-    skills = series.skills().map(skill => "{skill}")
-    rules.add_connection(Connection { skills, bonus: Value.units(series.tenths * 100) })
-  }
-
+  for series in @listed_series() { rules.add_connection(series.connection()) }
   rules
 }
 
@@ -99,7 +120,7 @@ fn World.best_positions(self, moves: [Move]) -> List<Size> {
 }
 
 // The verdicts, and the skills that count.
-pub fn World.judge(self, moves: [Move]) -> (List<Verdict>, List<Skill>) {
+fn World.judge(self, moves: [Move]) -> (List<Verdict>, List<Skill>) {
   best = @best_positions(moves)
   var verdicts = List<Verdict>()
   for at, move in moves {
@@ -126,7 +147,7 @@ pub fn World.judge(self, moves: [Move]) -> (List<Verdict>, List<Skill>) {
 }
 
 // Writes the routine as text, with a bar at each break, and looks for each series in that.
-pub fn World.bonus_tenths(self, moves: [Move]) -> Int {
+fn World.bonus_tenths(self, moves: [Move]) -> Int {
   written = moves
     .map(move => match move.flaw {
       :clean | :also_clean => "{move.skill}"
@@ -146,4 +167,54 @@ pub fn World.bonus_tenths(self, moves: [Move]) -> Int {
   }
 
   total
+}
+
+// All that went wrong with these moves, in the order that it happened.
+fn breaks(moves: [Move], start: Size, size: Size) -> List<Break> {
+  var breaks = List<Break>()
+  for at in start..start + size {
+    if at > start and not moves[at - 1].flaw.flows { breaks.push(:pause(at - 1)) }
+    if not moves[at].flaw.is_recognized { breaks.push(:unrecognized(at)) }
+  }
+
+  breaks
+}
+
+// Goes through the routine once, as a judge would, and tries each series at each element.
+fn World.attempts(self, moves: [Move]) -> List<Attempt> {
+  var attempts = List<Attempt>()
+  for start in 0..moves.size {
+    for series in @listed_series() {
+      skills = series.skills()
+      if moves[start..].first_items(skills.size).map(move => move.skill) != skills { continue }
+      connection = series.connection()
+      paid =
+        attempts.first_where(other => other.connection == connection and other.outcome is :earned)
+      outcome: Outcome = if breaks(moves, start, skills.size).first() is some(cause) {
+        :broken(cause)
+      } else if paid is some(first) and @pay is :once {
+        :repeat(first.start)
+      } else {
+        :earned
+      }
+
+      attempts.push(Attempt { connection, start, outcome })
+    }
+  }
+
+  attempts
+}
+
+pub fn World.score(self, moves: [Move]) -> Score {
+  (verdicts, counted) = @judge(moves)
+  element_total = Points.units(counted.sum(skill => skill.value.units))
+  connection_total = Points.units(@bonus_tenths(moves) * 100)
+  Score {
+    verdicts,
+    counted,
+    attempts: @attempts(moves),
+    element_total,
+    connection_total,
+    difficulty: element_total + connection_total,
+  }
 }

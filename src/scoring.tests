@@ -1,6 +1,6 @@
 import ./helpers { beam_rules, perform }
-import ./model { Move, World }
-import ./rulebook { Connection, Value }
+import ./model { Flaw, Move, Phrase, Series, World }
+import ./rulebook { Connection, ConnectionsPay, Value }
 
 test "the difficulty is the counted values plus the bonuses" {
   result = score(beam_rules(), perform("leap+ flic+ layout turn"))
@@ -38,11 +38,38 @@ test "a score that's too large is refused" {
 }
 
 test "the score matches a slow model" (world: World, moves: [Move; 8]) {
-  result = score(world.rulebook(), model.routine(moves))
-  (verdicts, counted) = world.judge(moves)
-  expect result.verdicts == verdicts
-  expect result.counted == counted
-  expect result.element_total.units == counted.sum(skill => skill.value.units)
-  expect result.connection_total.units == 100 * world.bonus_tenths(moves)
-  expect result.difficulty == result.element_total + result.connection_total
+  expect score(world.rulebook(), model.routine(moves)) == world.score(moves)
+}
+
+test "a routine that's full of connections matches it too" (world: World, phrases: [Phrase; 5]) {
+  moves = world.moves(phrases)
+  expect score(world.rulebook(), model.routine(moves)) == world.score(moves)
+}
+
+test "every routine of up to four elements and two skills matches it too" {
+  // The two skills tie for one place, and the connections overlap themselves and each other.
+  world = World {
+    tenths: [1; 6],
+    group_of: [0, 1, 0, 0, 0, 0],
+    overall: 1,
+    group_caps: [1, none, none, none],
+    series: [
+      Series { first: 0, second: 0, third: 1, tenths: 2 },
+      Series { first: 0, second: 0, third: none, tenths: 1 },
+      Series { first: 0, second: 0, third: 0, tenths: 3 },
+      Series { first: 1, second: 0, third: none, tenths: 0 },
+    ],
+    pay: each(ConnectionsPay.all),
+  }
+
+  rules = world.rulebook()
+  flaws = [Flaw.clean, :paused, :unrecognized, :unrecognized_and_paused]
+  for size in 0..=4 {
+    // Each element is one octal digit of the code.
+    for code in 0..8.pow(size) {
+      digits = List.filled_by(size, at => code / 8.pow(at) % 8)
+      moves = digits.map(digit => Move { skill: digit / 4, flaw: flaws[digit % 4] })
+      expect score(rules, model.routine(moves)) == world.score(moves)
+    }
+  }
 }
