@@ -1,5 +1,7 @@
 // These tests run the real main on a simulated machine.
 import server/scenarios { CommandResult, run_command, start_command, write_file }
+import ./model { Move, Phrase, World }
+import ./rulebook { Cap }
 
 const beam: Str = embed "../examples/beam.json"
 const sample: Str = embed "../examples/routine.csv"
@@ -74,5 +76,87 @@ test "a reader that goes away ends the tool with 141" with scenarios {
     process = start_command("rules routine")
     process.close_output()
     expect process.wait_for_exit(1m) == 141
+  })
+}
+
+// A cap that's none is left out of the file.
+fn cap_field(name: Str, cap: Cap) -> Text {
+  if cap is some(limit) { ", \"{name}\": {limit}" } else { "" }
+}
+
+fn rules_json(world: World) -> Text {
+  groups = List.filled_by(4, id => "\{\"name\": \"g{id}\"{cap_field("cap", world.group_caps[id])}}")
+  skills = List.filled_by(
+    6,
+    id => "\{\"name\": \"{id}\", \"value\": 0.{world.tenths[id]}, \"group\": \"g{world.group_of[id]}\"}",
+  )
+  connections = world.listed_series().map(series => {
+    names = series.skills().map(id => "\"{id}\"").join(", ")
+    "\{\"skills\": [{names}], \"bonus\": 0.{series.tenths}}"
+  })
+
+  """
+    \{
+      "groups": [{groups.join(", ")}],
+      "skills": [{skills.join(", ")}],
+      "connections": [{connections.join(", ")}],
+      "connections_pay": "{world.pay.name}"{cap_field("overall_cap", world.overall)}
+    }
+    """
+}
+
+fn routine_csv(moves: [Move]) -> Text {
+  header + moves.map(move => "{move.skill},{move.flaw.is_recognized},{move.flaw.flows}\n").join("")
+}
+
+// The report on the model's score, with one space between words.
+fn expected_lines(world: World, moves: [Move]) -> List<Text> {
+  score = world.score(moves)
+  var lines: List<Text> = ["# Element Group Value Result"]
+  for at, move in moves {
+    group = "g{world.group_of[move.skill]}"
+    reason = match score.verdicts[at] {
+      :counted => "counted"
+      :unrecognized => "not counted: not recognized"
+      :repeat(first) => "not counted: repeats element {first + 1}"
+      :group_full => "not counted: squeezed out by the {group} cap"
+      :routine_full => "not counted: squeezed out by the overall cap"
+    }
+
+    lines.push("{at + 1} {move.skill} {group} 0.{world.tenths[move.skill]}00 {reason}")
+  }
+
+  if not score.attempts.is_empty() { lines.append(["", "# Connection Bonus Result"]) }
+  for attempt in score.attempts {
+    skills = attempt.connection.skills
+    reason = match attempt.outcome {
+      :earned => "earned"
+      :repeat(first) => "not earned: already earned at {first + 1}-{first + skills.size}"
+      :broken(:pause(at)) => "not earned: pause after element {at + 1}"
+      :broken(:unrecognized(at)) => "not earned: element {at + 1} not recognized"
+    }
+
+    span = "{attempt.start + 1}-{attempt.start + skills.size}"
+    lines.push("{span} {skills.join(" + ")} {attempt.connection.bonus} {reason}")
+  }
+
+  lines.push("")
+  lines.push("Elements {score.element_total}")
+  lines.push("Connections {score.connection_total}")
+  lines.push("Difficulty {score.difficulty}")
+  lines
+}
+
+test "from the files to the report, the command matches a slow model" (
+  world: World,
+  phrases: [Phrase; 5],
+) with scenarios {
+  moves = world.moves(phrases)
+  with_tool(() => {
+    write_file("rules", rules_json(world))
+    result = run_command("rules", input: routine_csv(moves))
+    expect (result.exit_code, result.stderr) == (0, "")
+    expect result.stdout.lines().map(line => line.words().list().join(" "))
+      == expected_lines(world, moves)
   })
 }

@@ -40,7 +40,7 @@ pub fn routine(moves: [Move]) -> List<Element> {
   })
 }
 
-fn Series.skills(self) -> List<SkillId> {
+pub fn Series.skills(self) -> List<SkillId> {
   if @third is some(third) { [@first, @second, third] } else { [@first, @second] }
 }
 
@@ -68,7 +68,7 @@ pub fn World.moves(self, phrases: [Phrase]) -> List<Move> {
 }
 
 // The series without those that an earlier one already lists.
-fn World.listed_series(self) -> List<Series> {
+pub fn World.listed_series(self) -> List<Series> {
   var listed = List<Series>()
   for series in @series {
     if listed.all(other => other.skills() != series.skills()) { listed.push(series) }
