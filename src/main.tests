@@ -57,6 +57,9 @@ test "a mistake in the input exits with 1, and prints no score" with scenarios {
     write_file("huge", beam.replace("0.5", "9000000000000000"))
     expect run_command("huge routine") == refusal(1, "the score is too large to add up")
 
+    expect run_command("rules", input: "{header}layout,,no\n")
+      == refusal(1, "in the routine: recognized: is empty, but must be true or false, on line 2")
+
     write_file("latin1", concat([header, [u8(0xe9)], ",no,no\n"]))
     expect run_command("rules latin1") == refusal(1, "in the routine: the text isn't UTF-8")
   })

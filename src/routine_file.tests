@@ -17,10 +17,24 @@ test "spaces may follow the commas" {
   expect parse("skill, recognized, flows_into_next\nflic, yes, no\n") == perform("flic")
 }
 
+test "each way to write a mark is read" {
+  (yes, no) = each(("yes", "no"), ("true", "false"), ("Y", "N"), ("1", "0"))
+  expect parse("{header}flic,{yes},{no}\nturn,{no},{yes}\n") == perform("flic turn?+")
+}
+
+test "an unrecognized element with no name isn't skipped as a blank row" {
+  expect parse("{header}flic,yes,yes\n,no,yes\nlayout,yes,no\n") == perform("flic+ ?+ layout")
+}
+
 test "a mark that's missing or unclear is refused" {
   expect parse("{header}flic,yes,no\nturn,{each("", "maybe")},no\n") fails csv.RecordError {
     column: "recognized",
     line: 3,
+    ..,
+  }
+
+  expect parse("{header}flic,yes,{each("", "maybe")}\n") fails csv.RecordError {
+    column: "flows_into_next",
     ..,
   }
 

@@ -35,6 +35,17 @@ test "a bad field is refused, by its path" {
   expect complaint(`once`, `twice`) == `"connections_pay": must be once or every_time`
 }
 
+test "a misspelled, repeated or negative field can't change the score unnoticed" {
+  expect complaint(`"overall_cap"`, `"overall_kap"`)
+    == `line 2: overall_kap isn't allowed here. Did you mean overall_cap?`
+  expect complaint(`"connections":`, `"conections":`)
+    == `line 19: conections isn't allowed here. Did you mean connections?`
+  expect complaint(`"cap": 3`, `"cap": 3, "cap": 9`) == `"groups[0].cap": appears twice`
+  expect complaint(`"overall_cap": 5`, `"overall_cap": -1`)
+    == `"overall_cap": must be at least 0, and not too large`
+  expect complaint(`"bonus": 0.2`, `"bonus": -0.2`) == `"connections[0].bonus": must be at least 0`
+}
+
 test "tables that disagree are refused" {
   expect complaint(`"name": "dance"`, `"name": "acro"`) == `the group "acro" is listed twice`
   expect complaint(`"ring leap"`, `"Layout"`) == `the skill "Layout" is listed twice`

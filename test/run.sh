@@ -37,6 +37,12 @@ expect_text out 'Difficulty   0.600'
 cat routine.csv | "$PROGRAM" rules.json > piped
 diff out piped
 
+# Every write to /dev/full fails, on a system that has it.
+if [ -c /dev/full ]; then
+  expect_exit 3 sh -c '"$PROGRAM" rules.json routine.csv > /dev/full'
+  expect_text err 'the output is incomplete'
+fi
+
 echo 'twist,yes,no' >> routine.csv
 expect_exit 1 "$PROGRAM" rules.json routine.csv
 expect_text err 'element 3, "twist"'
