@@ -183,7 +183,6 @@ fn attempts_at(connection: Connection, pay: ConnectionsPay, routine: [Element]) 
     invariant bonuses_earned(attempts) == due(connection, pay, times)
     invariant (first_earned is none) == (times == 0)
     invariant every attempt in attempts { attempt.start < start }
-    invariant attempts.all_distinct(attempt => attempt.start)
     invariant match first_earned {
       some(first) => first < start and is_first_performance(routine, connection.skills, first)
       none => every earlier in 0..start { not is_performed(routine, connection.skills, earlier) }

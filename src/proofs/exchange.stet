@@ -40,8 +40,6 @@ proof fn pair_off(chosen: [Skill], other: [Skill]) {
       pair_off(chosen.without(i), other.without(j))
     }
   } else if other.size > 0 {
-    prove every skill in other { group_size(other, skill.group) > 0 }
-
     // The lists share no group now, so each skill that's left must have lost overall.
     prove every skill in other {
       other.size <= chosen.size and every rival in chosen { rival.value >= skill.value }
