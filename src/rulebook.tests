@@ -27,6 +27,13 @@ test "a skill can't be listed twice, even in another spelling" {
   expect rules == with_back_tuck()
 }
 
+test "an accent that's typed another way doesn't make a new skill" {
+  var rules = with_back_tuck()
+  rules.add_skill(Skill { name: "jet\u{e9}", value: 0.1, group: "dance" })
+  again = Skill { name: "jete\u{301}", value: 0.1, group: "dance" }
+  expect rules.add_skill(again) fails :duplicate_skill(_)
+}
+
 test "a skill needs a name and a listed group" {
   var rules = with_back_tuck()
   expect rules.add_skill(Skill { name: " ", value: 0.1, group: "acro" }) fails :blank_skill_name
