@@ -25,12 +25,13 @@
   With `every_time`, A, A, A earns A + A twice.
 - Bonuses have no cap. With `once`, the first unbroken performance is the one that pays.
 - A connection is listed in the report wherever its skills come one after another. If it's broken,
-  the first break is named.
+  the first break is named, and an unrecognized element comes before a pause that follows it.
 - The last element's `flows_into_next` has no effect.
 - A recognized element that isn't in the table is an error, and no score is printed. An unrecognized
-  one may have any name.
+  one may have any name, or none.
 - The rules are refused if they list a group, a skill or a connection twice, name a group or a skill
-  that isn't listed, or have an unknown field. A skill's name can't be blank, or begin or end with a
-  space, and two that differ only in case count as one listed twice.
+  that isn't listed, have a connection of fewer than two skills, or have an unknown or repeated
+  field. A skill's name can't be blank, or begin or end with a space, and two that differ only in
+  case, or in how an accent was typed, count as one listed twice.
 - A routine is UTF-8. Its columns may come in any order, other columns are ignored, and spaces
   around a cell are dropped. A mark may also be true or false, Y or N, or 1 or 0, but not empty.

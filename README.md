@@ -82,15 +82,39 @@ Proved of `scoring.score`, for every rulebook and routine:
 - Only recognized skills count, none counts twice, and no cap is exceeded.
 - No other choice of elements within the caps is worth more.
 - Each element has a verdict, and it's true. A repeat names the skill's first recognized
-  performance. An element is only squeezed out by a cap that's filled with skills worth at least as
-  much.
-- A connection pays just when its skills were recognized and performed back to back with no pause,
-  once or every time as the rulebook says. Which elements count has no bearing on that.
-- The difficulty is exactly the counted values plus those bonuses.
-- A routine is only refused for a recognized skill that isn't in the table, or for a score that's
-  too large to hold (over 9 million billion).
+  performance. An element is only squeezed out by a cap that's filled with skills that are worth
+  more, or are worth the same and were recognized earlier. If both caps are full, the group's is
+  named.
+- The list of attempts has each place where the skills of one of the rulebook's connections come one
+  after another, once, and nothing else. They're in the order that they start, and then in the
+  rulebook's order.
+- An attempt earns its bonus just when its skills were recognized and performed back to back with no
+  pause and, under `once`, it's the first that was. A later one names that first one, and a broken
+  one names its first break. Which elements count has no bearing on any of that.
+- Under `once`, no two bonuses are paid for the same skills in the same order.
+- The difficulty is exactly the counted values plus the earned bonuses.
+- A routine is only refused for a recognized skill that isn't in the table, of which the first is
+  named, or for a score that's too large to hold (over 9 million billion). Unless memory runs out,
+  every call ends in a score or one of those refusals.
 
-Only tested: reading the two files, building and checking the rulebook, the printed report, who wins
-a tie, which cap is named when both are full, and the details in the list of connections, such as
-which performance is marked as earned and which break is named. The tests also compare scores with a
-model that tries every subset of the elements, and run 100,000 elements through the built command.
+Proved of the rulebook:
+- Each skill's group is listed, and each connection has two or more listed skills. No connection is
+  there twice, and no two skills have names that `unicode.name_key` takes for the same.
+- Adding a group, a skill or a connection stores just what was given, and leaves the rest alone.
+  It's refused just for the mistakes in the tables that NOTES.md lists, and then changes nothing.
+- A rulebook from `rulebook_file.parse` has exactly the caps, skills, connections and
+  `connections_pay` that the JSON decoder read.
+
+The proofs start from what the decoders read, and stop at the `Score`. These are only tested:
+- Decoding the JSON, that a valid file is accepted, and all of reading the CSV.
+- Which spellings count as the same name, or as blank or padded, and which mistake a refused
+  rulebook's message names.
+- The printed report, the messages and the exit codes.
+
+A slow model in src/model.tests tries every subset of the elements. The tests compare whole scores
+with it, on generated tables of four groups and on every short routine of two skills. They also give
+generated files to the command and compare each line of its report, and run 100,000 elements through
+the built command.
+
+Checked at run time: `report.render` panics unless the score has a verdict for each element. Beyond
+that, it trusts its caller to pass the same rulebook and routine that were scored.

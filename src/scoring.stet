@@ -46,6 +46,7 @@ pub fn score(rules: Rulebook, routine: [Element]) -> Score {
     }
   }
 
+  // Of two skills with the same value, the one that was recognized first counts.
   claim if succeeds { ties_go_to_first(rules, routine, result.counted) }
 
   // The most valuable counted skill comes first.
@@ -92,6 +93,7 @@ pub fn score(rules: Rulebook, routine: [Element]) -> Score {
         and worth(credit.counted) + bonuses_due(rules, routine) > Int.max_value())
   }
 
+  // An unknown skill is always refused as such, and the first one is named.
   claim (fails UnknownSkill(_)) == has_unknown_skill(rules, routine)
   claim if fails UnknownSkill(unknown) { is_first_unknown(rules, routine, unknown) }
 
