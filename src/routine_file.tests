@@ -46,3 +46,15 @@ test "a mark that's missing or unclear is refused" {
   expect parse("{header}flic,yes\n") fails csv.ParseError { line: 2, kind: :wrong_cell_count }
   expect parse("") fails csv.RecordError { .. }
 }
+
+test "ditto marks in the notes don't make an element vanish" {
+  typed = """
+    skill,recognized,flows_into_next,note
+    turn,yes,no,wobbled
+    flic,yes,yes,"
+    leap,yes,no,"
+    layout,yes,no,
+    """
+
+  expect parse(typed) fails _
+}
