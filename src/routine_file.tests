@@ -58,3 +58,52 @@ test "ditto marks in the notes don't make an element vanish" {
 
   expect parse(typed) fails _
 }
+
+// A note as it stands in the file. A stray quote is one that isn't meant to begin or end a cell.
+table Note      | typed: Str               | has_stray_quote: Bool {
+  empty         | ""                       | false
+  plain         | "yes"                    | false
+  with_commas   | "\"low, bent, no lift\"" | false
+  with_quote    | "\"6\"\" step\""         | false
+  on_two_lines  | "\"low, bent\nno lift\"" | false
+  list_of_marks | "\"yes\nno\""            | false
+  ditto         | "\""                     | true
+  left_open     | "\"low"                  | true
+  inches        | "off by 6\""             | true
+}
+
+type Name = flic | layout | turn
+data Entry { name: Name, is_recognized: Bool, flows_into_next: Bool, note: Note }
+
+type Column = Int where 0 <= it <= 3
+data Sheet { entries: List<Entry>, note_column: Column, has_crlf: Bool }
+
+fn Sheet.line(self, take cells: List<Text>, note: Str) -> Text {
+  cells.insert(@note_column, note)
+  cells.join(",") + if @has_crlf { "\r\n" } else { "\n" }
+}
+
+fn Sheet.typed(self) -> Text {
+  var text = @line(["skill", "recognized", "flows_into_next"], "note")
+  for entry in @entries {
+    cells: List<Text> = [entry.name.name, "{entry.is_recognized}", "{entry.flows_into_next}"]
+    text.add(@line(cells, entry.note.typed))
+  }
+
+  text
+}
+
+test "whatever the notes say, each row is read as its element or the file is refused" (
+  sheet: Sheet,
+) {
+  elements = parse(sheet.typed()) catch _ {
+    expect sheet.entries.any(entry => entry.note.has_stray_quote)
+    return
+  }
+
+  expect elements == sheet.entries.map(entry => Element {
+    skill: entry.name.name,
+    is_recognized: entry.is_recognized,
+    flows_into_next: entry.flows_into_next,
+  })
+}
