@@ -35,3 +35,6 @@
   case, or in how an accent was typed, count as one listed twice.
 - A routine is UTF-8. Its columns may come in any order, other columns are ignored, and spaces
   around a cell are dropped. A mark may also be true or false, Y or N, or 1 or 0, but not empty.
+- A quoted cell may run over several lines. If it then has two commas, and two marks that stand
+  alone between commas or line breaks, it's taken for a row that a stray quote swallowed, and the
+  routine is refused.

@@ -56,7 +56,7 @@ test "ditto marks in the notes don't make an element vanish" {
     layout,yes,no,
     """
 
-  expect parse(typed) fails _
+  expect parse(typed) fails RowInCell { line: 3 }
 }
 
 // A note as it stands in the file. A stray quote is one that isn't meant to begin or end a cell.
