@@ -70,3 +70,14 @@ test "a connection can't be listed twice, even with another bonus" {
 
   expect rules.connections.size == 1
 }
+
+test "a name that only looks different to a computer isn't a new skill" {
+  var rules = with_back_tuck()
+  name = each("back\u{a0}tuck", "back  tuck", "back tuck\u{200b}")
+  expect rules.add_skill(Skill { name, value: 0.3, group: "acro" }) fails :duplicate_skill(_)
+}
+
+test "another spelling of a group doesn't get a cap of its own" {
+  var rules = with_back_tuck()
+  expect rules.add_group(each("acro ", "Acro"), 5) fails :duplicate_group(_)
+}
