@@ -32,9 +32,12 @@ pub type Rulebook {
 
   // No skill is there under two spellings, which could each earn its value.
   claim every name, _ in @skills {
-    every other, _ in @skills {
-      name == other or unicode.name_key(name) != unicode.name_key(other)
-    }
+    every other, _ in @skills { name == other or spelling_key(name) != spelling_key(other) }
+  }
+
+  // Nor is a group, which would have a cap under each.
+  claim every name, _ in @group_caps {
+    every other, _ in @group_caps { name == other or spelling_key(name) != spelling_key(other) }
   }
 
   // No connection is there twice, which would let it pay twice.
@@ -77,6 +80,17 @@ pub RulebookError is Shown {
         "a connection has \"{skill}\", which isn't in the table of skills"
     }
   }
+}
+
+// Two names have the same key if they differ only in case, spacing, invisible characters or how an
+// accent was typed. A name that's pasted from a web page or a PDF often does.
+fn spelling_key(name: Str) -> Text {
+  var visible = ""
+  for char in name.chars {
+    if not unicode.is_default_ignorable(char) { visible.push_char(char) }
+  }
+
+  unicode.name_key(unicode.words(visible).join(" "))
 }
 
 pub fn Connection.name(self) -> Text { joined(@skills) }

@@ -81,3 +81,61 @@ test "another spelling of a group doesn't get a cap of its own" {
   var rules = with_back_tuck()
   expect rules.add_group(each("acro ", "Acro"), 5) fails :duplicate_group(_)
 }
+
+table Word | one_way: Str | another_way: Str {
+  back     | "back"       | "Back"
+  tuck     | "tuck"       | "t\u{ad}uck"
+  backtuck | "backtuck"   | "back\u{200b}tuck"
+  jete     | "jete"       | "\u{200e}JETE"
+  accented | "jet\u{e9}"  | "jete\u{200d}\u{301}"
+}
+
+table Gap       | typed: Str {
+  space         | " "
+  two_spaces    | "  "
+  no_break      | "\u{a0}"
+  tab           | "\t"
+  hidden_inside | " \u{200b} "
+}
+
+data Style { is_another_way: [Bool; 2], gap: Gap }
+
+fn Style.write(self, words: [Word]) -> Text {
+  written = List.filled_by(words.size, at => if @is_another_way[at] {
+    words[at].another_way
+  } else {
+    words[at].one_way
+  })
+
+  written.join(@gap.typed)
+}
+
+test "two names clash just when they have the same words, however they're typed" (
+  style: Style,
+  other_style: Style,
+) {
+  var names = List<List<Word>>()
+  for first in Word.all {
+    names.push([first])
+    for second in Word.all { names.push([first, second]) }
+  }
+
+  for words in names {
+    name = style.write(words)
+    var listed = Rulebook(none)
+    listed.add_group(name, 1)
+    listed.add_skill(Skill { name, value: 0.1, group: name })
+    for other_words in names {
+      other = other_style.write(other_words)
+      skill = Skill { name: other, value: 0.1, group: name }
+      var rules = copy listed
+      if other_words == words {
+        expect rules.add_skill(skill) fails :duplicate_skill(_)
+        expect rules.add_group(other, 1) fails :duplicate_group(_)
+      } else {
+        rules.add_skill(skill)
+        rules.add_group(other, 1)
+      }
+    }
+  }
+}
