@@ -31,8 +31,9 @@
   one may have any name, or none.
 - The rules are refused if they list a group, a skill or a connection twice, name a group or a skill
   that isn't listed, have a connection of fewer than two skills, or have an unknown or repeated
-  field. A skill's name can't be blank, or begin or end with a space, and two that differ only in
-  case, or in how an accent was typed, count as one listed twice.
+  field. A skill's name can't be blank, or begin or end with a space. Two skills' names, or two
+  groups', count as one listed twice if they differ only in case, in the kind or number of spaces,
+  in invisible characters or in how an accent was typed.
 - A routine is UTF-8. Its columns may come in any order, other columns are ignored, and spaces
   around a cell are dropped. A mark may also be true or false, Y or N, or 1 or 0, but not empty.
 - A quoted cell may run over several lines. If it then has two commas, and two marks that stand

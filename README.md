@@ -99,7 +99,7 @@ Proved of `scoring.score`, for every rulebook and routine:
 
 Proved of the rulebook:
 - Each skill's group is listed, and each connection has two or more listed skills. No connection is
-  there twice, and no two skills have names that `unicode.name_key` takes for the same.
+  there twice, and no skill or group is there under two spellings of one name.
 - Adding a group, a skill or a connection stores just what was given, and leaves the rest alone.
   It's refused just for the mistakes in the tables that NOTES.md lists, and then changes nothing.
 - A rulebook from `rulebook_file.parse` has exactly the caps, skills, connections and

@@ -22,6 +22,7 @@ pub type Rulebook {
   pub readonly group_caps: Map<Text, Cap> = Map(),
   pub readonly skills: Map<Text, Skill> = Map(),
   pub readonly connections: List<Connection> = [],
+  group_name_keys: Set<Text> = Set(),
   skill_name_keys: Set<Text> = Set(),
   connected_skills: Set<List<Text>> = Set(),
 }
@@ -46,10 +47,14 @@ pub type Rulebook {
     connection.skills.size >= 2 and every name in connection.skills { @skills.has(name) }
   }
 
-  // The two sets are only indexes of the tables.
-  claim every name, _ in @skills { @skill_name_keys.has(unicode.name_key(name)) }
+  // The three sets are only indexes of the tables.
+  claim every name, _ in @group_caps { @group_name_keys.has(spelling_key(name)) }
+  claim every key in @group_name_keys {
+    any name, _ in @group_caps { spelling_key(name) == key }
+  }
+  claim every name, _ in @skills { @skill_name_keys.has(spelling_key(name)) }
   claim every key in @skill_name_keys {
-    any name, _ in @skills { unicode.name_key(name) == key }
+    any name, _ in @skills { spelling_key(name) == key }
   }
   claim every skills: List<Text> {
     @connected_skills.has(skills) == @connections.any(connection => connection.skills == skills)
@@ -107,26 +112,33 @@ pub fn Rulebook.new(overall_cap: Cap, connections_pay: ConnectionsPay = :once) -
 // Each `add_` method says just when it refuses, that it otherwise stores what it's given, and that
 // it changes nothing else.
 pub fn Rulebook.add_group(edit self, name: Str, cap: Cap) {
-  claim fails == (old @group_caps).has(name)
+  claim fails == any other, _ in old @group_caps { spelling_key(other) == spelling_key(name) }
   claim if fails { identical(self, old self) }
   claim if succeeds { @group_caps.get(name) is some(stored) and stored == cap }
   claim every other: Text {
     other == name or @group_caps.get(other) == (old @group_caps).get(other)
   }
 
-  claim identical(self, Rulebook { ..old self, group_caps: @group_caps })
+  claim identical(self, Rulebook {
+    ..old self,
+    group_caps: @group_caps,
+    group_name_keys: @group_name_keys,
+  })
 
-  if @group_caps.has(name) { fail RulebookError.duplicate_group(name) }
+  key = spelling_key(name)
+  if @group_name_keys.has(key) { fail RulebookError.duplicate_group(name) }
+
+  @group_name_keys.add(key)
   @group_caps[name] = cap
 }
 
 // The skill's group has to be added first, so that a misspelled group can't escape its cap.
 pub fn Rulebook.add_skill(edit self, take skill: Skill) {
   claim fails
-    == (unicode.name_key(skill.name).is_empty()
+    == (spelling_key(skill.name).is_empty()
       or unicode.trim(skill.name) != skill.name
       or not @group_caps.has(skill.group)
-      or any name, _ in old @skills { unicode.name_key(name) == unicode.name_key(skill.name) })
+      or any name, _ in old @skills { spelling_key(name) == spelling_key(skill.name) })
   claim if fails { identical(self, old self) }
   claim if succeeds {
     not (old @skills).has(skill.name) and @skills.get(skill.name) == skill
@@ -139,7 +151,7 @@ pub fn Rulebook.add_skill(edit self, take skill: Skill) {
   claim identical(self, Rulebook { ..old self, skills: @skills, skill_name_keys: @skill_name_keys })
 
   // "Back tuck" beside "back tuck" would let one skill earn its value under each spelling.
-  key = unicode.name_key(skill.name)
+  key = spelling_key(skill.name)
   if key.is_empty() { fail RulebookError.blank_skill_name }
   if @skill_name_keys.has(key) { fail RulebookError.duplicate_skill(skill.name) }
 
