@@ -1,4 +1,5 @@
 import ./helpers { beam_rules, perform }
+import ./rulebook { Cap, Skill }
 
 fn report(rules: Rulebook, shorthand: Str) -> Text {
   routine = perform(shorthand)
@@ -54,4 +55,16 @@ test "an empty routine has only its totals" {
 
 test "a name can't send control characters to the terminal" {
   expect not report(beam_rules(), "\u{1b}[2J?").contains("\u{1b}")
+}
+
+// The reason that a skill of this group is given when one of the two caps has no room.
+fn reason(group: Str, group_cap: Cap, overall_cap: Cap) -> Text {
+  var rules = Rulebook(overall_cap)
+  rules.add_group(group, group_cap)
+  rules.add_skill(Skill { name: "turn", value: 0.1, group })
+  report(rules, "turn").lines()[1].split_text("0.100  ").last() else panic("it has a value")
+}
+
+test "the cap of a group named \"overall\" isn't given as the routine's" {
+  expect reason("overall", 0, 8) != "not counted: squeezed out by the overall cap"
 }
