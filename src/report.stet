@@ -43,6 +43,13 @@ fn verdict_text(verdict: Verdict, group: Str) -> Text {
   }
 }
 
+// Whatever the coach names a group, its cap can't be mistaken for another reason.
+claim every group: Text {
+  every other: Verdict {
+    other is :group_full or verdict_text(other, group) != verdict_text(:group_full, group)
+  }
+}
+
 fn connection_table(score: Score) -> Text {
   var rows: List<List<Text>> = [["#", "Connection", "Bonus", "Result"]]
   for attempt in score.attempts {
