@@ -9,7 +9,7 @@ and says why each element counted or didn't. It's a Stet library with a small co
 ```text
 #  Element          Group     Value  Result
 1  layout           acro      0.500  counted
-2  back handspring  acro      0.200  not counted: squeezed out by the acro cap
+2  back handspring  acro      0.200  not counted: squeezed out by the acro group's cap
 3  layout           acro      0.500  not counted: repeats element 1
 4  switch leap      dance     0.300  counted
 5  back tuck        acro      0.300  counted

@@ -10,7 +10,7 @@ const header = "skill,recognized,flows_into_next\n"
 const sample_report = """
   #  Element          Group     Value  Result
   1  layout           acro      0.500  counted
-  2  back handspring  acro      0.200  not counted: squeezed out by the acro cap
+  2  back handspring  acro      0.200  not counted: squeezed out by the acro group's cap
   3  layout           acro      0.500  not counted: repeats element 1
   4  switch leap      dance     0.300  counted
   5  back tuck        acro      0.300  counted
@@ -122,7 +122,7 @@ fn expected_lines(world: World, moves: [Move]) -> List<Text> {
       :counted => "counted"
       :unrecognized => "not counted: not recognized"
       :repeat(first) => "not counted: repeats element {first + 1}"
-      :group_full => "not counted: squeezed out by the {group} cap"
+      :group_full => "not counted: squeezed out by the {group} group's cap"
       :routine_full => "not counted: squeezed out by the overall cap"
     }
 

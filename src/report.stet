@@ -38,7 +38,7 @@ fn verdict_text(verdict: Verdict, group: Str) -> Text {
     :counted => "counted"
     :unrecognized => "not counted: not recognized"
     :repeat(first) => "not counted: repeats element {first + 1}"
-    :group_full => "not counted: squeezed out by the {group} cap"
+    :group_full => "not counted: squeezed out by the {group} group's cap"
     :routine_full => "not counted: squeezed out by the overall cap"
   }
 }

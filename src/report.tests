@@ -10,7 +10,7 @@ test "every kind of verdict is explained" {
   expect report(beam_rules(overall: 2, acro: 1), "turn tuck leap layout wobble? leap") == """
     #  Element  Group  Value  Result
     1  turn     dance  0.100  not counted: squeezed out by the overall cap
-    2  tuck     acro   0.300  not counted: squeezed out by the acro cap
+    2  tuck     acro   0.300  not counted: squeezed out by the acro group's cap
     3  leap     dance  0.300  counted
     4  layout   acro   0.500  counted
     5  wobble   -          -  not counted: not recognized
@@ -66,5 +66,6 @@ fn reason(group: Str, group_cap: Cap, overall_cap: Cap) -> Text {
 }
 
 test "the cap of a group named \"overall\" isn't given as the routine's" {
-  expect reason("overall", 0, 8) != "not counted: squeezed out by the overall cap"
+  expect reason("overall", 0, 8) == "not counted: squeezed out by the overall group's cap"
+  expect reason("overall", 8, 0) == "not counted: squeezed out by the overall cap"
 }

@@ -31,7 +31,7 @@ END
 printf 'skill,recognized,flows_into_next\nflic,yes,yes\nlayout,yes,no\n' > routine.csv
 
 expect_exit 0 "$PROGRAM" rules.json routine.csv
-expect_text out 'squeezed out by the acro cap'
+expect_text out "squeezed out by the acro group's cap"
 expect_text out 'Difficulty   0.600'
 
 cat routine.csv | "$PROGRAM" rules.json > piped
