@@ -107,3 +107,17 @@ test "whatever the notes say, each row is read as its element or the file is ref
     flows_into_next: entry.flows_into_next,
   })
 }
+
+test "spaces around a quoted cell are dropped too" {
+  expect parse("skill, recognized, flows_into_next, note\n\"flic\" , yes, no, \"low, bent\"\n")
+    == perform("flic")
+}
+
+test "a row of spaces is blank" {
+  expect parse("{header}flic, yes, no\n{each(", , ", "  ")}\n") == perform("flic")
+}
+
+test "two of the other columns may have the same heading" {
+  expect parse("skill,recognized,note,flows_into_next,note\nflic,yes,low,no,slow\n")
+    == perform("flic")
+}
