@@ -73,27 +73,56 @@ table Note      | typed: Str               | has_stray_quote: Bool {
 }
 
 type Name = flic | layout | turn
-data Entry { name: Name, is_recognized: Bool, flows_into_next: Bool, note: Note }
+type Spacer = no_row | empty_line | empty_cells
+
+data Entry { name: Name, is_recognized: Bool, flows_into_next: Bool, note: Note, spacer: Spacer }
+
+table Padding | typed: Str {
+  tight       | ""
+  space       | " "
+  tab         | "\t"
+}
 
 type Column = Int where 0 <= it <= 3
-data Sheet { entries: List<Entry>, note_column: Column, has_crlf: Bool }
 
-fn Sheet.line(self, take cells: List<Text>, note: Str) -> Text {
+data Sheet {
+  entries: List<Entry>,
+  note_column: Column,
+  has_second_notes: Bool,
+  has_quoted_cells: Bool,
+  before_cell: Padding,
+  after_cell: Padding,
+  has_crlf: Bool,
+}
+
+fn Sheet.pad(self, cells: [Text]) -> Text {
+  padded = cells.map(cell => "{@before_cell.typed}{cell}{@after_cell.typed}")
+  padded.join(",") + if @has_crlf { "\r\n" } else { "\n" }
+}
+
+fn Sheet.line(self, known: [Text], note: Str, second_note: Str = "") -> Text {
+  var cells = known.map(cell => if @has_quoted_cells { "\"{cell}\"" } else { "{cell}" })
   cells.insert(@note_column, note)
-  cells.join(",") + if @has_crlf { "\r\n" } else { "\n" }
+  if @has_second_notes { cells.push(second_note) }
+  @pad(cells)
 }
 
 fn Sheet.typed(self) -> Text {
-  var text = @line(["skill", "recognized", "flows_into_next"], "note")
+  var text = @line(["skill", "recognized", "flows_into_next"], "note", "note")
   for entry in @entries {
     cells: List<Text> = [entry.name.name, "{entry.is_recognized}", "{entry.flows_into_next}"]
     text.add(@line(cells, entry.note.typed))
+    match entry.spacer {
+      :no_row => {}
+      :empty_line => text.add(@pad([""]))
+      :empty_cells => text.add(@line(["", "", ""], ""))
+    }
   }
 
   text
 }
 
-test "whatever the notes say, each row is read as its element or the file is refused" (
+test "however a sheet is typed, each row is read, unless a stray quote gets it refused" (
   sheet: Sheet,
 ) {
   elements = parse(sheet.typed()) catch _ {
