@@ -34,8 +34,9 @@
   field. A skill's name can't be blank, or begin or end with a space. Two skills' names, or two
   groups', count as one listed twice if they differ only in case, in the kind or number of spaces,
   in invisible characters or in how an accent was typed.
-- A routine is UTF-8. Its columns may come in any order, other columns are ignored, and spaces
-  around a cell are dropped. A mark may also be true or false, Y or N, or 1 or 0, but not empty.
+- A routine is UTF-8, with commas between its cells. Its columns may come in any order, other columns
+  are ignored, and spaces around a cell are dropped. A mark may also be true or false, Y or N, T or
+  F, on or off, or 1 or 0, but not empty. A blank row is skipped.
 - A quoted cell may run over several lines. If it then has two commas, and two marks that stand
   alone between commas or line breaks, it's taken for a row that a stray quote swallowed, and the
   routine is refused.

@@ -150,3 +150,20 @@ test "two of the other columns may have the same heading" {
   expect parse("skill,recognized,note,flows_into_next,note\nflic,yes,low,no,slow\n")
     == perform("flic")
 }
+
+test "a column that's read can't be there twice" {
+  column = each("skill", "recognized", "flows_into_next")
+  expect parse("skill,recognized,flows_into_next, {column}\n") fails csv.RecordError { line: 1, .. }
+}
+
+test "a row that has a note and no marks isn't skipped as blank" {
+  expect parse("skill,recognized,flows_into_next,note\n\n,,,fall\n") fails csv.RecordError {
+    column: "recognized",
+    line: 3,
+    ..,
+  }
+}
+
+test "a no-break space around a cell is dropped" {
+  expect parse("{header}flic\u{a0},\u{a0}yes,no\n") == perform("flic")
+}
