@@ -52,13 +52,12 @@ Of two skills with the same value, the one that was recognized first counts. [NO
 has the finer points.
 
 ## The library
-`scoring.score` takes a rulebook and a routine, and returns the totals, a verdict for each element
-and the outcome of each connection. It reads no files. In a module beside those in src/:
+`score` takes a rulebook and a routine, and returns the totals, a verdict for each element and the
+outcome of each connection. It reads no files. In your own project, run
+`stet add THIS_FOLDER gym/routine_credit`, and then:
 
 ```stet
-import ./routine { Element }
-import ./rulebook { Connection, Rulebook, Skill }
-import ./scoring
+import gym/routine_credit { Connection, Element, Rulebook, Skill, score }
 
 test "a squeezed-out element still completes a connection" {
   var rules = Rulebook(overall_cap: 8)
@@ -68,14 +67,14 @@ test "a squeezed-out element still completes a connection" {
   rules.add_connection(Connection { skills: ["flic", "layout"], bonus: 0.1 })
 
   performed = [Element { skill: "flic", flows_into_next: true }, Element { skill: "layout" }]
-  score = scoring.score(rules, performed)
-  expect score.verdicts == [:group_full, :counted]
-  expect score.difficulty == 0.6
+  scored = score(rules, performed)
+  expect scored.verdicts == [:group_full, :counted]
+  expect scored.difficulty == 0.6
 }
 ```
 
-`rulebook_file.parse` and `routine_file.parse` read the two files, and `report.render` lays a score
-out as the command does.
+`parse_rulebook` and `parse_routine` read the two files, and `render` lays a score out as the command
+does. [routine_credit.stet](routine_credit.stet) lists all that you can import.
 
 ## What's proved, and what's tested
 Proved of `scoring.score`, for every rulebook and routine:

@@ -111,7 +111,7 @@ pub fn Rulebook.new(overall_cap: Cap, connections_pay: ConnectionsPay = :once) -
 
 // Each `add_` method says just when it refuses, that it otherwise stores what it's given, and that
 // it changes nothing else.
-pub fn Rulebook.add_group(edit self, name: Str, cap: Cap) {
+pub fn Rulebook.add_group(edit self, name: Str, cap: Cap) fails RulebookError {
   claim fails == any other, _ in old @group_caps { spelling_key(other) == spelling_key(name) }
   claim if fails { identical(self, old self) }
   claim if succeeds { @group_caps.get(name) is some(stored) and stored == cap }
@@ -133,7 +133,7 @@ pub fn Rulebook.add_group(edit self, name: Str, cap: Cap) {
 }
 
 // The skill's group has to be added first, so that a misspelled group can't escape its cap.
-pub fn Rulebook.add_skill(edit self, take skill: Skill) {
+pub fn Rulebook.add_skill(edit self, take skill: Skill) fails RulebookError {
   claim fails
     == (spelling_key(skill.name).is_empty()
       or unicode.trim(skill.name) != skill.name
@@ -164,7 +164,7 @@ pub fn Rulebook.add_skill(edit self, take skill: Skill) {
 }
 
 // The connection's skills have to be added first.
-pub fn Rulebook.add_connection(edit self, take connection: Connection) {
+pub fn Rulebook.add_connection(edit self, take connection: Connection) fails RulebookError {
   claim fails
     == (connection.skills.size < 2
       or (old @connections).any(other => other.skills == connection.skills)
