@@ -1,3 +1,4 @@
+import tasks
 import ./helpers { beam_rules, perform }
 import ./rulebook { Cap, Skill }
 
@@ -68,4 +69,10 @@ fn reason(group: Str, group_cap: Cap, overall_cap: Cap) -> Text {
 test "the cap of a group named \"overall\" isn't given as the routine's" {
   expect reason("overall", 0, 8) == "not counted: squeezed out by the overall group's cap"
   expect reason("overall", 8, 0) == "not counted: squeezed out by the overall cap"
+}
+
+test "a score isn't laid out under rules that lack its skills" {
+  routine = perform("flic+ layout")
+  score = scoring.score(beam_rules(acro: 1), routine)
+  expect tasks.isolated(() => render(Rulebook(none), routine, score)) fails _
 }

@@ -1,3 +1,5 @@
+import tasks
+
 fn with_back_tuck() -> Rulebook {
   var rules = Rulebook(8)
   rules.add_group("acro", 5)
@@ -138,4 +140,9 @@ test "two names clash just when they have the same words, however they're typed"
       }
     }
   }
+}
+
+test "a group that isn't listed isn't said to have no cap" {
+  rules = with_back_tuck()
+  expect tasks.isolated(() => rules.group_cap("Acro")) fails _
 }
