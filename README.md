@@ -115,5 +115,6 @@ with it, on generated tables of four groups and on every short routine of two sk
 generated files to the command and compare each line of its report, and run 100,000 elements through
 the built command.
 
-Checked at run time: `report.render` panics unless the score has a verdict for each element. Beyond
+Checked at run time: `Rulebook.group_cap` panics for a group that isn't listed. `render` panics
+unless the score has a verdict for each element, and the rulebook has each recognized skill. Beyond
 that, it trusts its caller to pass the same rulebook and routine that were scored.

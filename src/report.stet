@@ -9,6 +9,7 @@ import ./scoring { Score }
 // `score` has to be this routine's.
 pub fn render(rules: Rulebook, routine: [Element], score: Score) -> Text {
   require score.verdicts.size == routine.size
+  require routine.all(element => not element.is_recognized or rules.skills.has(element.skill))
 
   var sections = List<Text>()
   if not routine.is_empty() { sections.push(element_table(rules, routine, score)) }

@@ -1,3 +1,4 @@
+import sim
 import tasks
 import ./helpers { beam_rules, perform }
 import ./rulebook { Cap, Skill }
@@ -74,5 +75,6 @@ test "the cap of a group named \"overall\" isn't given as the routine's" {
 test "a score isn't laid out under rules that lack its skills" {
   routine = perform("flic+ layout")
   score = scoring.score(beam_rules(acro: 1), routine)
+  sim.allow_panics(1)
   expect tasks.isolated(() => render(Rulebook(none), routine, score)) fails _
 }

@@ -188,4 +188,8 @@ pub fn Rulebook.add_connection(edit self, take connection: Connection) fails Rul
   @connections.push(connection)
 }
 
-pub fn Rulebook.group_cap(self, group: Str) -> Cap { try @group_caps.get(group) }
+pub fn Rulebook.group_cap(self, group: Str) -> Cap {
+  require @group_caps.has(group)
+
+  @group_caps[group]
+}

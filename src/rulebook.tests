@@ -1,3 +1,4 @@
+import sim
 import tasks
 
 fn with_back_tuck() -> Rulebook {
@@ -144,5 +145,6 @@ test "two names clash just when they have the same words, however they're typed"
 
 test "a group that isn't listed isn't said to have no cap" {
   rules = with_back_tuck()
+  sim.allow_panics(1)
   expect tasks.isolated(() => rules.group_cap("Acro")) fails _
 }
