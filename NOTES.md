@@ -5,6 +5,15 @@
   twice. So the coach's one repetition setting is whether a connection pays again.
 - Can a skill be in two groups, or can two variants count as one skill? SPEC.md doesn't say so. Here
   a skill has one group, and each name in the table is a different skill.
+- Should a long connection and a shorter one inside it both pay? Here they do, so A + B and A + B +
+  C pay twice for going from A to B. The alternative is to pay only the best that don't overlap.
+- Is a blank row in a routine a pause? Here it's skipped, so the rows around it connect if the first
+  is marked as flowing. The alternative is to refuse the routine in that case.
+- Should a last element that's marked as flowing be refused? Here it isn't, though it may be the
+  only sign that the routine's last rows are missing.
+- Should a routine find a skill under another spelling? Here a recognized one is refused as not in
+  the table, even if only a no-break space inside it, or the typing of an accent, differs. An
+  unrecognized one is shown with no value, and its connections aren't listed as broken.
 
 ## Rules that must always hold
 1. No skill earns its value twice, and an element that the judges didn't recognize earns nothing.
@@ -34,9 +43,9 @@
   field. A skill's name can't be blank, or begin or end with a space. Two skills' names, or two
   groups', count as one listed twice if they differ only in case, in the kind or number of spaces,
   in invisible characters or in how an accent was typed.
-- A routine is UTF-8, with commas between its cells. Its columns may come in any order, other columns
-  are ignored, and spaces around a cell are dropped. A mark may also be true or false, Y or N, T or
-  F, on or off, or 1 or 0, but not empty. A blank row is skipped.
+- A routine is UTF-8, with commas between its cells. Its columns may come in any order, other
+  columns are ignored, and spaces around a cell are dropped. A mark may also be true or false, Y or
+  N, T or F, on or off, or 1 or 0, but not empty. A blank row is skipped.
 - A quoted cell may run over several lines. If it then has two commas, and two marks that stand
   alone between commas or line breaks, it's taken for a row that a stray quote swallowed, and the
   routine is refused.

@@ -30,7 +30,7 @@ Difficulty   2.300
 
 Without a second file, it reads the routine from standard input. It exits with 1 for a mistake in
 the rules or the routine, 2 for a wrong argument or a file that can't be read, and 3 if the output
-can't be written.
+can't be written. If the program that reads its output stops early, it ends quietly with 141.
 
 ## The files
 **The rules** are JSON, as in [examples/beam.json](examples/beam.json). Values and bonuses are 0 or
@@ -73,11 +73,11 @@ test "a squeezed-out element still completes a connection" {
 }
 ```
 
-`parse_rulebook` and `parse_routine` read the two files, and `render` lays a score out as the command
-does. [routine_credit.stet](routine_credit.stet) lists all that you can import.
+`parse_rulebook` and `parse_routine` read the two files, and `render` lays a score out as the
+command does. [routine_credit.stet](routine_credit.stet) lists all that you can import.
 
 ## What's proved, and what's tested
-Proved of `scoring.score`, for every rulebook and routine:
+Proved of scoring, for every rulebook and routine:
 - Only recognized skills count, none counts twice, and no cap is exceeded.
 - No other choice of elements within the caps is worth more.
 - Each element has a verdict, and it's true. A repeat names the skill's first recognized
@@ -98,17 +98,22 @@ Proved of `scoring.score`, for every rulebook and routine:
 
 Proved of the rulebook:
 - Each skill's group is listed, and each connection has two or more listed skills. No connection is
-  there twice, and no skill or group is there under two spellings of one name.
+  there twice, and no skill or group is there under two spellings of one name. Which spellings are
+  one name is only tested.
 - Adding a group, a skill or a connection stores just what was given, and leaves the rest alone.
   It's refused just for the mistakes in the tables that NOTES.md lists, and then changes nothing.
-- A rulebook from `rulebook_file.parse` has exactly the caps, skills, connections and
-  `connections_pay` that the JSON decoder read.
+- A rulebook from a file has exactly the caps, skills, connections and `connections_pay` that the
+  JSON decoder read.
 
-The proofs start from what the decoders read, and stop at the `Score`. These are only tested:
+Proved of the report: whatever a group is named, the words for its cap differ from those for any
+other reason.
+
+Otherwise the proofs start from what the decoders read, and stop at the `Score`. These are only
+tested:
 - Decoding the JSON, that a valid file is accepted, and all of reading the CSV.
-- Which spellings count as the same name, or as blank or padded, and which mistake a refused
-  rulebook's message names.
-- The printed report, the messages and the exit codes.
+- Which names count as blank or padded, and which mistake a refused rulebook's message names.
+- The rest of the printed report, the messages and the exit codes.
+- That the command, and the one-line functions in routine_credit.stet, pass on what they're given.
 
 A slow model in src/model.tests tries every subset of the elements. The tests compare whole scores
 with it, on generated tables of four groups and on every short routine of two skills. They also give
