@@ -17,6 +17,8 @@ import ./src/scoring
 pub type Rulebook = rulebook.Rulebook
 pub type Skill = rulebook.Skill
 pub type Connection = rulebook.Connection
+pub type ConnectionRule = rulebook.ConnectionRule
+pub type Step = rulebook.Step
 pub type ConnectionsPay = rulebook.ConnectionsPay
 pub type Cap = rulebook.Cap
 pub type Points = rulebook.Points

@@ -13,6 +13,17 @@ pub data Skill { name: Text, value: Value, group: Text }
 // Two or more skills that earn a bonus when they're performed back to back, in this order.
 pub data Connection { skills: List<Text>, bonus: Value }
 
+// A bonus for any skills that are performed back to back and fit these steps, one for each.
+pub data ConnectionRule { name: Text, bonus: Value, steps: List<Step> }
+
+// A skill fits a step if it meets all that's given, limits included.
+pub data Step {
+  skill: Text? = none,
+  group: Text? = none,
+  min_value: Value? = none,
+  max_value: Value? = none,
+}
+
 // How often a connection pays, if a routine has it more than once.
 pub type ConnectionsPay = once | every_time
 
@@ -22,9 +33,11 @@ pub type Rulebook {
   pub readonly group_caps: Map<Text, Cap> = Map(),
   pub readonly skills: Map<Text, Skill> = Map(),
   pub readonly connections: List<Connection> = [],
+  pub readonly connection_rules: List<ConnectionRule> = [],
   group_name_keys: Set<Text> = Set(),
   skill_name_keys: Set<Text> = Set(),
   connected_skills: Set<List<Text>> = Set(),
+  rule_name_keys: Set<Text> = Set(),
 }
   claim every name, skill in @skills { skill.name == name }
 
@@ -47,7 +60,11 @@ pub type Rulebook {
     connection.skills.size >= 2 and every name in connection.skills { @skills.has(name) }
   }
 
-  // The three sets are only indexes of the tables.
+  // A rule's name says which rule it is, and no rule pays for a single element.
+  claim @connection_rules.all_distinct(rule => spelling_key(rule.name))
+  claim every rule in @connection_rules { rule.steps.size >= 2 }
+
+  // The four sets are only indexes of the tables.
   claim every name, _ in @group_caps { @group_name_keys.has(spelling_key(name)) }
   claim every key in @group_name_keys {
     any name, _ in @group_caps { spelling_key(name) == key }
@@ -59,6 +76,10 @@ pub type Rulebook {
   claim every skills: List<Text> {
     @connected_skills.has(skills) == @connections.any(connection => connection.skills == skills)
   }
+  claim every rule in @connection_rules { @rule_name_keys.has(spelling_key(rule.name)) }
+  claim every key in @rule_name_keys {
+    any rule in @connection_rules { spelling_key(rule.name) == key }
+  }
 
 pub type RulebookError =
   | duplicate_group(group: Text)
@@ -69,6 +90,12 @@ pub type RulebookError =
   | short_connection(skills: List<Text>)
   | duplicate_connection(skills: List<Text>)
   | unknown_skill_in_connection(skill: Text)
+  | blank_rule_name
+  | duplicate_rule(rule: Text)
+  | short_rule(rule: Text)
+  | unknown_skill_in_rule(rule: Text, skill: Text)
+  | unknown_group_in_rule(rule: Text, group: Text)
+  | minimum_above_maximum(rule: Text)
 
 pub RulebookError is Shown {
   fn text(self) -> Text {
@@ -83,6 +110,15 @@ pub RulebookError is Shown {
       :duplicate_connection(skills) => "the connection \"{joined(skills)}\" is listed twice"
       :unknown_skill_in_connection(skill) =>
         "a connection has \"{skill}\", which isn't in the table of skills"
+      :blank_rule_name => "a connection rule has no name"
+      :duplicate_rule(rule) => "the connection rule \"{rule}\" is listed twice"
+      :short_rule(rule) => "the connection rule \"{rule}\" needs at least two steps"
+      :unknown_skill_in_rule(rule, skill) =>
+        "the connection rule \"{rule}\" has \"{skill}\", which isn't in the table of skills"
+      :unknown_group_in_rule(rule, group) =>
+        "the connection rule \"{rule}\" has the group \"{group}\", which isn't listed"
+      :minimum_above_maximum(rule) =>
+        "the connection rule \"{rule}\" has a step whose min_value is above its max_value"
     }
   }
 }
@@ -105,6 +141,7 @@ fn joined(skills: [Text]) -> Text { skills.join(" + ") }
 pub fn Rulebook.new(overall_cap: Cap, connections_pay: ConnectionsPay = :once) -> Rulebook {
   claim result.overall_cap == overall_cap and result.connections_pay == connections_pay
   claim result.group_caps.is_empty() and result.skills.is_empty() and result.connections.is_empty()
+  claim result.connection_rules.is_empty()
 
   Rulebook { overall_cap, connections_pay }
 }
@@ -186,6 +223,50 @@ pub fn Rulebook.add_connection(edit self, take connection: Connection) fails Rul
 
   @connected_skills.add(skills)
   @connections.push(connection)
+}
+
+// The skills and groups that the rule names have to be added first.
+pub fn Rulebook.add_connection_rule(edit self, take rule: ConnectionRule) fails RulebookError {
+  claim fails
+    == (spelling_key(rule.name).is_empty()
+      or (any other in old @connection_rules {
+        spelling_key(other.name) == spelling_key(rule.name)
+      })
+      or rule.steps.size < 2
+      or any step in rule.steps {
+        (step.skill is some(skill) and not @skills.has(skill))
+          or (step.group is some(group) and not @group_caps.has(group))
+          or (step.min_value is some(low) and step.max_value is some(high) and low > high)
+      })
+
+  claim if fails { identical(self, old self) }
+  claim if succeeds { @connection_rules == old @connection_rules + [rule] }
+  claim identical(self, Rulebook {
+    ..old self,
+    connection_rules: @connection_rules,
+    rule_name_keys: @rule_name_keys,
+  })
+
+  key = spelling_key(rule.name)
+  if key.is_empty() { fail RulebookError.blank_rule_name }
+  if @rule_name_keys.has(key) { fail RulebookError.duplicate_rule(rule.name) }
+  if rule.steps.size < 2 { fail RulebookError.short_rule(rule.name) }
+  for step in rule.steps {
+    if step.skill is some(skill) and not @skills.has(skill) {
+      fail RulebookError.unknown_skill_in_rule(rule.name, skill)
+    }
+
+    if step.group is some(group) and not @group_caps.has(group) {
+      fail RulebookError.unknown_group_in_rule(rule.name, group)
+    }
+
+    if step.min_value is some(low) and step.max_value is some(high) and low > high {
+      fail RulebookError.minimum_above_maximum(rule.name)
+    }
+  }
+
+  @rule_name_keys.add(key)
+  @connection_rules.push(rule)
 }
 
 pub fn Rulebook.group_cap(self, group: Str) -> Cap {

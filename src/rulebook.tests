@@ -148,3 +148,58 @@ test "a group that isn't listed isn't said to have no cap" {
   sim.allow_panics(1)
   expect tasks.isolated(() => rules.group_cap("Acro")) fails _
 }
+
+fn rule_ending_in(step: Step, name: Str = "pair") -> ConnectionRule {
+  ConnectionRule { name, bonus: 0.1, steps: [Step {}, step] }
+}
+
+test "a connection rule is kept as it's given, even if no skill fits it" {
+  var rules = with_back_tuck()
+  rule = rule_ending_in(
+    each(
+      Step { skill: "back tuck", group: "acro", min_value: 0.3, max_value: 0.3 },
+      Step { skill: "back tuck", group: "dance" },
+      Step { min_value: 9 },
+    ),
+    name: each("pair", " pair ", "back tuck", "acro"),
+  )
+
+  rules.add_connection_rule(rule)
+  expect rules.connection_rules == [rule]
+}
+
+test "a connection rule needs a name of its own, in any spelling" {
+  var rules = with_back_tuck()
+  rules.add_connection_rule(rule_ending_in(Step {}, "any pair"))
+  before = copy rules
+  for name in ["", " ", "\u{a0}\u{200b}"] {
+    expect rules.add_connection_rule(rule_ending_in(Step {}, name)) fails :blank_rule_name
+  }
+
+  for name in ["any pair", "Any  Pair ", "any\u{a0}pair\u{200b}"] {
+    expect rules.add_connection_rule(rule_ending_in(Step {}, name)) fails :duplicate_rule(_)
+  }
+
+  expect rules == before
+}
+
+test "a connection rule needs two or more steps" {
+  var rules = with_back_tuck()
+  rule = ConnectionRule { name: "short", bonus: 0.1, steps: List.filled(each(0, 1), Step {}) }
+  expect rules.add_connection_rule(rule) fails :short_rule("short")
+  expect rules == with_back_tuck()
+}
+
+test "a step's skill and group have to be listed, and its limits in order" {
+  var rules = with_back_tuck()
+  misspelled_skill = rule_ending_in(Step { skill: "Back tuck" })
+  expect rules.add_connection_rule(misspelled_skill) fails :unknown_skill_in_rule(
+    "pair",
+    "Back tuck",
+  )
+  misspelled_group = rule_ending_in(Step { group: "Acro" })
+  expect rules.add_connection_rule(misspelled_group) fails :unknown_group_in_rule("pair", "Acro")
+  upside_down = rule_ending_in(Step { min_value: 0.301, max_value: 0.3 })
+  expect rules.add_connection_rule(upside_down) fails :minimum_above_maximum("pair")
+  expect rules == with_back_tuck()
+}
