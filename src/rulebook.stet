@@ -269,6 +269,8 @@ pub fn Rulebook.add_connection_rule(edit self, take rule: ConnectionRule) fails 
   @connection_rules.push(rule)
 }
 
+pub fn Rulebook.lists_connection(self, skills: [Text]) -> Bool { @connected_skills.has(skills) }
+
 pub fn Rulebook.group_cap(self, group: Str) -> Cap {
   require @group_caps.has(group)
 
