@@ -1,19 +1,14 @@
 // Decides which connection rule a stretch of skills gets. How they were performed plays no part.
-import ./rulebook { ConnectionRule, Rulebook, Skill, Step }
-
-spec fn meets(skill: Skill, step: Step) -> Bool {
-  (if step.skill is some(name) { skill.name == name })
-    and (if step.group is some(group) { skill.group == group })
-    and (if step.min_value is some(low) { skill.value >= low })
-    and (if step.max_value is some(high) { skill.value <= high })
-}
-
-spec fn meets_in_order(skills: [Skill], steps: [Step]) -> Bool {
-  skills.size == steps.size and every i, step in steps { meets(skills[i], step) }
-}
+import ./any_order { fits_in_any_order, meets_in_any_order }
+import ./rulebook { ConnectionRule, Rulebook, Skill }
+import ./steps { fits_in_order, meets_in_order }
 
 spec fn meets_rule(skills: [Skill], rule: ConnectionRule) -> Bool {
-  meets_in_order(skills, rule.steps)
+  if rule.any_order {
+    meets_in_any_order(skills, rule.steps)
+  } else {
+    meets_in_order(skills, rule.steps)
+  }
 }
 
 // The skills fit this rule, and none that's worth more.
@@ -55,15 +50,9 @@ fn find_largest_fit(rules: [ConnectionRule], skills: [Skill]) -> Size? {
 fn fits_rule(skills: [Skill], rule: ConnectionRule) -> Bool {
   claim result == meets_rule(skills, rule)
 
-  skills.size == rule.steps.size and every i, step in rule.steps { fits(skills[i], step) }
-}
-
-fn fits(skill: Skill, step: Step) -> Bool {
-  claim result == meets(skill, step)
-
-  if step.min_value is some(low) and skill.value < low { return false }
-  if step.max_value is some(high) and skill.value > high { return false }
-  if step.group is some(group) and skill.group != group { return false }
-  if step.skill is some(name) and skill.name != name { return false }
-  true
+  if rule.any_order {
+    fits_in_any_order(skills, rule.steps)
+  } else {
+    fits_in_order(skills, rule.steps)
+  }
 }

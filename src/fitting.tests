@@ -1,5 +1,5 @@
 import ./helpers { beam_rules }
-import ./rulebook { Value }
+import ./rulebook { Step, Value }
 
 const acro = Step { group: "acro" }
 const anything = Step {}
@@ -35,6 +35,12 @@ test "a stretch needs one element for each step, in order" {
   listed = [rule("r", 0.1, [acro, Step { group: "dance" }])]
   expect chosen(listed, "tuck leap") == "r"
   expect chosen(listed, each("leap tuck", "tuck", "tuck leap leap", "")) is none
+}
+
+test "an any-order rule takes its steps either way around, but each needs its own element" {
+  listed = [ConnectionRule { ..rule("r", 0.1, [acro, Step { group: "dance" }]), any_order: true }]
+  expect chosen(listed, each("tuck leap", "leap tuck")) == "r"
+  expect chosen(listed, each("tuck tuck", "leap turn", "tuck", "tuck leap leap")) is none
 }
 
 test "the same skill may be performed for several steps" {

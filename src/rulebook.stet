@@ -14,7 +14,7 @@ pub data Skill { name: Text, value: Value, group: Text }
 pub data Connection { skills: List<Text>, bonus: Value }
 
 // A bonus for any skills that are performed back to back and fit these steps, one for each.
-pub data ConnectionRule { name: Text, bonus: Value, steps: List<Step> }
+pub data ConnectionRule { name: Text, bonus: Value, steps: List<Step>, any_order: Bool = false }
 
 // A skill fits a step if it meets all that's given, limits included.
 pub data Step {
