@@ -11,3 +11,17 @@ test "a squeezed-out element still completes a connection" {
   expect scored.verdicts == [:group_full, :counted]
   expect scored.difficulty == 0.6
 }
+
+// So is this.
+test "a caller adds a rule, and sees which stretch got it" {
+  var rules = Rulebook(overall_cap: 8)
+  rules.add_group("acro", cap: 5)
+  rules.add_skill(Skill { name: "tuck", value: 0.3, group: "acro" })
+  big_acro = Step { group: "acro", min_value: 0.3 }
+  rules.add_connection_rule(ConnectionRule { name: "C+C", bonus: 0.1, steps: [big_acro, big_acro] })
+
+  performed = [Element { skill: "tuck", flows_into_next: true }, Element { skill: "tuck" }]
+  attempt = score(rules, performed).attempts[0]
+  expect attempt.rule == "C+C"
+  expect attempt.connection == Connection { skills: ["tuck", "tuck"], bonus: 0.1 }
+}

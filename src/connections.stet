@@ -1,5 +1,6 @@
 // Finds a routine's connections. This sees the routine as it was performed, and nothing of which
 // elements count, so a repeat or a cap can neither break a connection nor make one.
+import ./fitting { rule_due, rule_for }
 import ./routine { Element }
 import ./rulebook { Connection, ConnectionsPay, Rulebook, Value }
 
@@ -11,8 +12,15 @@ pub type Outcome =
 
 pub type Break = unrecognized(position: Size) | pause(after: Size)
 
-// A place where a connection's skills come one after another.
-pub data Attempt { connection: Connection, start: Size, outcome: Outcome }
+// A place where a listed connection's skills come one after another, or a stretch that gets a rule.
+pub data Attempt {
+  // For a stretch that gets a rule, this has the skills as performed and the rule's bonus.
+  connection: Connection,
+  start: Size,
+  outcome: Outcome,
+  // The rule's name, or none if the connection is listed by its skills.
+  rule: Text? = none,
+}
 
 pub fn Attempt.earnings(self) -> Value {
   if @outcome is :earned { @connection.bonus } else { 0 }
@@ -85,14 +93,57 @@ pub spec fn lists_every_attempt(
   }
 }
 
-// The attempts are in the order that they start, and then in the rulebook's order. So none is there
-// twice.
+// The attempt is at a listed connection, or has the name and the bonus of the rule that it's due.
+pub spec fn has_right_bonus(rules: Rulebook, attempt: Attempt) -> Bool {
+  match attempt.rule {
+    none => rules.connections.has(attempt.connection)
+    some(name) => rule_due(rules, attempt.connection.skills) is some(rule)
+      and rule.name == name
+      and rule.bonus == attempt.connection.bonus
+  }
+}
+
+// The skills of the stretch that has this many elements, from `start`.
+spec fn stretch(routine: [Element], start: Int, size: Int) -> [Text] {
+  if not (0 <= start <= start + size <= routine.size) { return [] }
+  routine[start..start + size].map(element => element.skill)
+}
+
+// There's an attempt at each stretch of this size that's due a rule.
+pub spec fn lists_every_stretch(
+  rules: Rulebook,
+  attempts: [Attempt],
+  routine: [Element],
+  size: Int,
+) -> Bool {
+  every start in 0..routine.size - size + 1 {
+    if rule_due(rules, stretch(routine, start, size)) is not none {
+      any attempt in attempts {
+        attempt.rule is not none
+          and attempt.start == start
+          and attempt.connection.skills.size == size
+      }
+    }
+  }
+}
+
+// Of two attempts that start together, listed connections come first, in the rulebook's order, and
+// then the stretches that get a rule, shortest first.
+spec fn goes_before(rules: Rulebook, earlier: Attempt, later: Attempt) -> Bool {
+  if earlier.rule is none {
+    later.rule is not none
+      or appears_before(rules.connections, earlier.connection, later.connection)
+  } else {
+    later.rule is not none and earlier.connection.skills.size < later.connection.skills.size
+  }
+}
+
+// The attempts are in the order that they start, and then as above. So none is there twice.
 pub spec fn are_in_order(rules: Rulebook, attempts: [Attempt]) -> Bool {
   every j, later in attempts {
     every i in 0..j {
       attempts[i].start < later.start
-        or (attempts[i].start == later.start
-          and appears_before(rules.connections, attempts[i].connection, later.connection))
+        or (attempts[i].start == later.start and goes_before(rules, attempts[i], later))
     }
   }
 }
@@ -107,8 +158,29 @@ spec fn due(connection: Connection, pay: ConnectionsPay, times: Int) -> Int {
   connection.bonus.units * if pay is :once { min(times, 1) } else { times }
 }
 
+// The bonus that one stretch is owed under the connection rules, in thousandths.
+spec fn stretch_due(rules: Rulebook, routine: [Element], start: Int, size: Int) -> Int {
+  skills = stretch(routine, start, size)
+  rule = rule_due(rules, skills) else return 0
+  is_paid = match rules.connections_pay {
+    :once => is_first_performance(routine, skills, start)
+    :every_time => is_performed(routine, skills, start)
+  }
+
+  if is_paid { rule.bonus.units } else { 0 }
+}
+
+spec fn stretches_due(rules: Rulebook, routine: [Element], size: Int) -> Int {
+  range_list(0, routine.size - size + 1).sum(start => stretch_due(rules, routine, start, size))
+}
+
 // All the bonuses that the routine is owed, in thousandths.
 pub spec fn bonuses_due(rules: Rulebook, routine: [Element]) -> Int {
+  listed_bonuses_due(rules, routine)
+    + range_list(0, routine.size + 1).sum(size => stretches_due(rules, routine, size))
+}
+
+spec fn listed_bonuses_due(rules: Rulebook, routine: [Element]) -> Int {
   rules.connections.sum(
     connection => due(
       connection,
@@ -136,11 +208,11 @@ pub fn find_attempts(rules: Rulebook, routine: [Element]) -> List<Attempt> {
   }
 
   claim every attempt in result {
-    rules.connections.has(attempt.connection)
-      and is_true_attempt(routine, rules.connections_pay, attempt)
+    has_right_bonus(rules, attempt) and is_true_attempt(routine, rules.connections_pay, attempt)
   }
 
   claim every connection in rules.connections { lists_every_attempt(result, routine, connection) }
+  claim every size in 0..=routine.size { lists_every_stretch(rules, result, routine, size) }
   claim are_in_order(rules, result)
 
   var attempts = List<Attempt>()
@@ -155,6 +227,12 @@ pub fn find_attempts(rules: Rulebook, routine: [Element]) -> List<Attempt> {
     }
 
     attempts.append(attempts_at(connection, rules.connections_pay, routine))
+  }
+
+  for size in 0..routine.size + 1 {
+    if rules.connection_rules.any(rule => rule.steps.size == size) {
+      attempts.append(rule_attempts(rules, routine, size))
+    }
   }
 
   attempts.sort_by(attempt => attempt.start)
@@ -189,21 +267,43 @@ fn attempts_at(connection: Connection, pay: ConnectionsPay, routine: [Element]) 
     }
 
     if not has_skills_at(routine, start, connection.skills) { continue }
-    end = start + connection.skills.size
-    outcome: Outcome = if first_break(routine, start, end) is some(cause) {
-      :broken(cause)
-    } else if pay is :once and first_earned is some(first) {
-      :repeat(first)
-    } else {
-      first_earned = first_earned else start
-      :earned
-    }
-
+    outcome = judge(routine, start, start + connection.skills.size, pay, first_earned)
+    if outcome is :earned { first_earned = first_earned else start }
     prove (outcome is :broken(_)) != is_performed(routine, connection.skills, start)
     attempts.push(Attempt { connection, start, outcome })
   }
 
   attempts
+}
+
+// The attempts at the stretches of this size that get a rule.
+fn rule_attempts(rules: Rulebook, routine: [Element], size: Size) -> List<Attempt> {
+  var attempts = List<Attempt>(), first_earned = Map<List<Text>, Size>()
+  for start in 0..routine.size - size + 1 {
+    skills = routine[start..start + size].map(element => element.skill)
+    rule = rule_for(rules, skills) else continue
+    first = first_earned.get(skills)
+    outcome = judge(routine, start, start + size, rules.connections_pay, first)
+    if outcome is :earned and first is none { first_earned[skills] = start }
+    connection = Connection { skills, bonus: rule.bonus }
+    attempts.push(Attempt { connection, start, outcome, rule: rule.name })
+  }
+
+  attempts
+}
+
+// `first_earned` is where the same skills first earned their bonus, if they have.
+fn judge(
+  routine: [Element],
+  start: Size,
+  end: Size,
+  pay: ConnectionsPay,
+  first_earned: Size?,
+) -> Outcome {
+  proved require start <= end <= routine.size
+
+  if first_break(routine, start, end) is some(cause) { return :broken(cause) }
+  if pay is :once and first_earned is some(first) { :repeat(first) } else { :earned }
 }
 
 fn has_skills_at(routine: [Element], start: Size, skills: [Text]) -> Bool {

@@ -1,4 +1,4 @@
-import ./helpers { beam_rules, perform }
+import ./helpers { any_skills, beam_rules, perform }
 
 fn found(shorthand: Str, pay: ConnectionsPay = :once) -> List<(Text, Size, Outcome)> {
   find_attempts(beam_rules(pay: pay), perform(shorthand))
@@ -60,4 +60,37 @@ test "an identical connection pays again only if the rulebook says so" {
 test "a broken attempt doesn't use the connection up" {
   expect found("flic flic+ flic+ flic").map(attempt => attempt.2)
     == [:broken(:pause(0)), :earned, :repeat(1)]
+}
+
+// The outcomes when any two skills are a connection.
+fn pair_outcomes(shorthand: Str, pay: ConnectionsPay = :once) -> List<Outcome> {
+  var rules = beam_rules(pay: pay)
+  rules.add_connection_rule(any_skills("pair", 2))
+  find_attempts(rules, perform(shorthand)).map(attempt => attempt.outcome)
+}
+
+test "a rule's bonus needs recognized elements, with no pause and nothing between them" {
+  expect pair_outcomes("tuck+ leap") == [:earned]
+  expect pair_outcomes("tuck leap+") == [:broken(:pause(0))]
+  expect pair_outcomes("tuck+ leap?+ turn")
+    == [:broken(:unrecognized(1)), :broken(:unrecognized(1))]
+  expect pair_outcomes(each("tuck+ wobble?+ leap", "tuck+", "")).is_empty()
+}
+
+test "under once, a rule pays again only for other skills or another order" {
+  shorthand = "tuck leap+ tuck+ leap+ tuck+ turn"
+  expect pair_outcomes(shorthand) == [:broken(:pause(0)), :earned, :earned, :repeat(1), :earned]
+  expect pair_outcomes(shorthand, :every_time)
+    == [:broken(:pause(0)), :earned, :earned, :earned, :earned]
+}
+
+test "of the attempts that start together, the listed come first, and then the shortest" {
+  var rules = beam_rules()
+  rules.add_connection_rule(any_skills("four", 4))
+  rules.add_connection_rule(any_skills("two", 2))
+  rules.add_connection_rule(any_skills("three", 3))
+  attempts = find_attempts(rules, perform("leap+ flic+ layout+ turn"))
+  expect attempts.map(attempt => "{attempt.start} {attempt.rule else attempt.connection.name()}")
+    == ["0 leap + flic + layout", "0 two", "0 four", "1 flic + layout", "1 three", "2 two"]
+  expect attempts.all(attempt => attempt.outcome is :earned)
 }

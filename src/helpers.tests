@@ -1,5 +1,5 @@
 import ./routine { Element }
-import ./rulebook { Cap, Connection, ConnectionsPay, Rulebook, Skill }
+import ./rulebook { Cap, Connection, ConnectionRule, ConnectionsPay, Rulebook, Skill, Step, Value }
 
 pub fn beam_rules(
   overall: Cap = none,
@@ -19,6 +19,11 @@ pub fn beam_rules(
   rules.add_connection(Connection { skills: ["flic", "flic"], bonus: 0.05 })
   rules.add_connection(Connection { skills: ["leap", "flic", "layout"], bonus: 0.1 })
   rules
+}
+
+// A rule that any `size` skills in the table fit.
+pub fn any_skills(name: Str, size: Size, bonus: Value = 0.1) -> ConnectionRule {
+  ConnectionRule { name, bonus, steps: List.filled(size, Step {}) }
 }
 
 // In "flic+ layout? turn", the flic flows into the layout, which isn't recognized.

@@ -1,6 +1,6 @@
 // Lays a score out for a coach, who numbers the elements from 1.
 import unicode
-import ./connections { Outcome }
+import ./connections { Attempt, Outcome }
 import ./elements { Verdict }
 import ./routine { Element }
 import ./rulebook { Rulebook }
@@ -57,10 +57,15 @@ fn connection_table(score: Score) -> Text {
     connection = attempt.connection
     size = connection.skills.size
     result = outcome_text(attempt.outcome, size)
-    rows.push([span(attempt.start, size), connection.name(), "{connection.bonus}", result])
+    rows.push([span(attempt.start, size), attempt_name(attempt), "{connection.bonus}", result])
   }
 
   unicode.format_table(rows, [:right, :left, :right])
+}
+
+fn attempt_name(attempt: Attempt) -> Text {
+  skills = attempt.connection.name()
+  if attempt.rule is some(rule) { "{skills} ({rule})" } else { skills }
 }
 
 fn outcome_text(outcome: Outcome, size: Size) -> Text {

@@ -1,6 +1,6 @@
 import sim
 import tasks
-import ./helpers { beam_rules, perform }
+import ./helpers { any_skills, beam_rules, perform }
 import ./rulebook { Cap, Skill }
 
 fn report(rules: Rulebook, shorthand: Str) -> Text {
@@ -49,6 +49,26 @@ test "a repeated connection names all the elements that earned it" {
     6-7  flic + layout         0.200  not earned: already earned at 3-4
 
     """)
+}
+
+test "a stretch that gets a rule is shown with its skills and the rule's name" {
+  var rules = beam_rules()
+  rules.add_connection_rule(any_skills("pair", 2))
+  expect report(rules, "flic+ layout+ leap layout+ leap").contains("""
+      #  Connection            Bonus  Result
+    1-2  flic + layout         0.200  earned
+    2-3  layout + leap (pair)  0.100  earned
+    3-4  leap + layout (pair)  0.100  not earned: pause after element 3
+    4-5  layout + leap (pair)  0.100  not earned: already earned at 2-3
+
+    """)
+}
+
+test "a rule's name can't send control characters to the terminal, or add a line" {
+  var rules = beam_rules()
+  rules.add_connection_rule(any_skills("\u{1b}[2J\nDifficulty 9", 2))
+  printed = report(rules, "turn+ leap")
+  expect not printed.contains("\u{1b}") and not printed.contains("\nDifficulty 9")
 }
 
 test "an empty routine has only its totals" {

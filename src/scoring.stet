@@ -1,6 +1,7 @@
 // The library's entry point: scores a routine's difficulty under a rulebook.
 import ./connections {
-  Attempt, are_in_order, bonuses_due, bonuses_earned, is_true_attempt, lists_every_attempt,
+  Attempt, are_in_order, bonuses_due, bonuses_earned, has_right_bonus, is_true_attempt,
+  lists_every_attempt, lists_every_stretch,
 }
 import ./elements {
   UnknownSkill, Verdict, could_count, has_unknown_skill, is_first_unknown, is_true_verdict,
@@ -52,11 +53,11 @@ pub fn score(rules: Rulebook, routine: [Element]) -> Score {
   // The most valuable counted skill comes first.
   claim if succeeds { result.counted.sorted((a, b) => a.value > b.value) }
 
-  // Each attempt is at one of the rulebook's connections, and its outcome is true.
+  // Each attempt is at one of the rulebook's connections or has the rule that it's due, and its
+  // outcome is true.
   claim if succeeds {
     every attempt in result.attempts {
-      rules.connections.has(attempt.connection)
-        and is_true_attempt(routine, rules.connections_pay, attempt)
+      has_right_bonus(rules, attempt) and is_true_attempt(routine, rules.connections_pay, attempt)
     }
   }
 
@@ -65,6 +66,10 @@ pub fn score(rules: Rulebook, routine: [Element]) -> Score {
     are_in_order(rules, result.attempts) and every connection in rules.connections {
       lists_every_attempt(result.attempts, routine, connection)
     }
+  }
+
+  claim if succeeds {
+    every size in 0..=routine.size { lists_every_stretch(rules, result.attempts, routine, size) }
   }
 
   // Under `once`, no two bonuses are paid for the same skills.

@@ -1,4 +1,4 @@
-import ./helpers { beam_rules, perform }
+import ./helpers { any_skills, beam_rules, perform }
 import ./model { Flaw, Move, Phrase, Series, World }
 import ./rulebook { Connection, ConnectionsPay, Value }
 
@@ -26,6 +26,25 @@ test "an element that doesn't count still stands between its neighbors" {
   result = score(beam_rules(dance: 0), perform("tuck flic+ {middle} layout"))
   expect result.verdicts[2] is not :counted
   expect result.connection_total == 0
+}
+
+test "a repeat and a squeezed-out element complete a rule, which leaves the count alone" {
+  routine = perform("layout tuck+ layout")
+  var rules = beam_rules(acro: 1)
+  before = score(rules, routine)
+  rules.add_connection_rule(any_skills("pair", 2, bonus: 5))
+  result = score(rules, routine)
+  expect result.verdicts == [:counted, :group_full, :repeat(0)]
+  expect (result.verdicts, result.counted) == (before.verdicts, before.counted)
+  expect (result.element_total, result.connection_total) == (0.5, 5)
+}
+
+test "rules' bonuses that add up to too much are refused" {
+  var rules = beam_rules(overall: 0)
+  most = Value.units(Int.max_value())
+  rules.add_connection_rule(any_skills("pair", 2, bonus: most))
+  expect score(rules, perform("turn+ leap")).difficulty == most
+  expect score(rules, perform("turn+ leap+ turn")) fails TooLarge {}
 }
 
 test "a score that's too large is refused" {
