@@ -1,6 +1,6 @@
-// Reads a rulebook from JSON. examples/beam.json has every part of the format.
+// Reads a rulebook from JSON. README.md describes the format.
 import json { Json }
-import ./rulebook { Cap, Connection, ConnectionsPay, Rulebook, Skill }
+import ./rulebook { Cap, Connection, ConnectionRule, ConnectionsPay, Rulebook, Skill }
 
 data Tables {
   overall_cap: Cap,
@@ -8,6 +8,7 @@ data Tables {
   groups: List<Group>,
   skills: List<Skill>,
   connections: List<Connection> = [],
+  connection_rules: List<ConnectionRule> = [],
 }
 
 data Group { name: Text, cap: Cap }
@@ -23,6 +24,7 @@ pub fn parse(source: [u8]) -> Rulebook {
       and has_just_groups(result, tables.groups)
       and has_just_skills(result, tables.skills)
       and result.connections == tables.connections
+      and result.connection_rules == tables.connection_rules
   }
 
   // Strict, since a misspelled "cap" would otherwise mean that there's no limit.
@@ -44,6 +46,12 @@ pub fn parse(source: [u8]) -> Rulebook {
     invariant rules.connections == tables.connections[..at]
 
     rules.add_connection(connection)
+  }
+
+  for at, rule in tables.connection_rules {
+    invariant rules.connection_rules == tables.connection_rules[..at]
+
+    rules.add_connection_rule(rule)
   }
 
   rules

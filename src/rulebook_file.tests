@@ -1,3 +1,5 @@
+import ./rulebook { Step }
+
 const beam: Str = embed "../examples/beam.json"
 
 // The message for the example with one mistake in it.
@@ -60,4 +62,65 @@ test "tables that disagree are refused" {
     == `the connection "back handspring" needs at least two skills`
   expect complaint(`"front aerial", "split jump"`, `"switch leap", "back tuck"`)
     == `the connection "switch leap + back tuck" is listed twice`
+}
+
+const with_rules = """
+  \{
+    "groups": [\{"name": "acro"}],
+    "skills": [\{"name": "tuck", "value": 0.3, "group": "acro"}],
+    "connection_rules": [
+      \{"name": "mixed", "bonus": 0.1, "any_order": true, "steps": [\{"skill": "tuck"}, \{}]},
+      \{"name": "big", "bonus": 0.2, "steps": [
+        \{"min_value": 0.3, "max_value": 0.5}, \{"group": "acro", "skill": "tuck"}
+      ]}
+    ]
+  }
+  """
+
+fn rule_complaint(right: Str, wrong: Str) -> Text {
+  _ = parse(with_rules.replace(right, wrong)) catch e { return "{e}" }
+  "accepted"
+}
+
+test "every part of a connection rule is read" {
+  expect parse(with_rules).connection_rules == [
+    ConnectionRule {
+      name: "mixed",
+      bonus: 0.1,
+      any_order: true,
+      steps: [Step { skill: "tuck" }, Step {}],
+    },
+    ConnectionRule {
+      name: "big",
+      bonus: 0.2,
+      any_order: false,
+      steps: [Step { min_value: 0.3, max_value: 0.5 }, Step { skill: "tuck", group: "acro" }],
+    },
+  ]
+}
+
+test "a mistaken connection rule is refused, by its name" {
+  expect rule_complaint(`"big"`, `" "`) == "a connection rule has no name"
+  expect rule_complaint(`"big"`, `"Mixed "`) == `the connection rule "Mixed " is listed twice`
+  expect rule_complaint(`, {}]`, `]`) == `the connection rule "mixed" needs at least two steps`
+  expect rule_complaint(`{}`, `{"skill": "tuk"}`)
+    == `the connection rule "mixed" has "tuk", which isn't in the table of skills`
+  expect rule_complaint(`{}`, `{"group": "akro"}`)
+    == `the connection rule "mixed" has the group "akro", which isn't listed`
+  expect rule_complaint(`0.5`, `0.299`)
+    == `the connection rule "big" has a step whose min_value is above its max_value`
+}
+
+test "a bad field of a connection rule is refused, by its path" {
+  expect rule_complaint(`"name": "big", `, "") == `"connection_rules[1].name": is needed`
+  expect rule_complaint(`"bonus": 0.2, `, "") == `"connection_rules[1].bonus": is needed`
+  expect rule_complaint(`0.2`, `-0.2`) == `"connection_rules[1].bonus": must be at least 0`
+  expect rule_complaint(`0.5`, `-0.5`)
+    == `"connection_rules[1].steps[0].max_value": must be at least 0`
+  expect rule_complaint(`"min_value": 0.3`, `"min_value": 0.3001`)
+    == `"connection_rules[1].steps[0].min_value": must have at most 3 digits after the point`
+  expect rule_complaint(`"max_value"`, `"min_value"`)
+    == `"connection_rules[1].steps[0].min_value": appears twice`
+  expect rule_complaint(`"any_order"`, `"anyorder"`)
+    == `"connection_rules[0]": line 5: anyorder isn't allowed here. Did you mean any_order?`
 }
