@@ -1,7 +1,7 @@
 // These tests run the real main on a simulated machine.
 import server/scenarios { CommandResult, run_command, start_command, write_file }
 import ./model { Move, Phrase, World }
-import ./rulebook { Cap }
+import ./rulebook { Cap, ConnectionRule, Step }
 
 const beam: Str = embed "../examples/beam.json"
 const sample: Str = embed "../examples/routine.csv"
@@ -87,6 +87,21 @@ fn cap_field(name: Str, cap: Cap) -> Text {
   if cap is some(limit) { ", \"{name}\": {limit}" } else { "" }
 }
 
+fn step_json(step: Step) -> Text {
+  var fields = List<Text>()
+  if step.skill is some(skill) { fields.push("\"skill\": \"{skill}\"") }
+  if step.group is some(group) { fields.push("\"group\": \"{group}\"") }
+  if step.min_value is some(low) { fields.push("\"min_value\": {low}") }
+  if step.max_value is some(high) { fields.push("\"max_value\": {high}") }
+  "\{{fields.join(", ")}}"
+}
+
+fn rule_json(rule: ConnectionRule) -> Text {
+  steps = rule.steps.map(step_json).join(", ")
+  order = if rule.any_order { `, "any_order": true` } else { "" }
+  "\{\"name\": \"{rule.name}\", \"bonus\": {rule.bonus}, \"steps\": [{steps}]{order}}"
+}
+
 fn rules_json(world: World) -> Text {
   groups = List.filled_by(4, id => "\{\"name\": \"g{id}\"{cap_field("cap", world.group_caps[id])}}")
   skills = List.filled_by(
@@ -103,6 +118,7 @@ fn rules_json(world: World) -> Text {
       "groups": [{groups.join(", ")}],
       "skills": [{skills.join(", ")}],
       "connections": [{connections.join(", ")}],
+      "connection_rules": [{world.connection_rules().map(rule_json).join(", ")}],
       "connections_pay": "{world.pay.name}"{cap_field("overall_cap", world.overall)}
     }
     """
@@ -140,7 +156,8 @@ fn expected_lines(world: World, moves: [Move]) -> List<Text> {
     }
 
     span = "{attempt.start + 1}-{attempt.start + skills.size}"
-    lines.push("{span} {skills.join(" + ")} {attempt.connection.bonus} {reason}")
+    rule = if attempt.rule is some(name) { " ({name})" } else { "" }
+    lines.push("{span} {skills.join(" + ")}{rule} {attempt.connection.bonus} {reason}")
   }
 
   lines.push("")

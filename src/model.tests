@@ -3,7 +3,9 @@
 import ./connections { Attempt, Break, Outcome }
 import ./elements { Verdict }
 import ./routine { Element }
-import ./rulebook { Connection, ConnectionsPay, Points, Rulebook, Skill, Value }
+import ./rulebook {
+  Connection, ConnectionRule, ConnectionsPay, Points, Rulebook, Skill, Step, Value,
+}
 import ./scoring { Score }
 
 pub type Few = Int where 0 <= it <= 3
@@ -22,6 +24,17 @@ pub table Flaw            | is_recognized: Bool | flows: Bool {
 pub data Move { skill: SkillId, flaw: Flaw }
 pub data Series { first: SkillId, second: SkillId, third: SkillId?, tenths: Few }
 
+// What a rule's step asks for. Most ask for one thing, so that stretches often fit.
+pub type Want =
+  | anything
+  | skill(SkillId)
+  | group(Few)
+  | at_least(Few)
+  | at_most(Few)
+  | all_of(skill: SkillId?, group: Few, limits: [Few; 2])
+
+pub data Pattern { first: Want, second: Want, third: Want?, tenths: Few, any_order: Bool }
+
 // Six skills in four groups.
 pub data World {
   tenths: [Few; 6],
@@ -29,6 +42,7 @@ pub data World {
   overall: OverallCap?,
   group_caps: [Few?; 4],
   series: [Series; 4],
+  patterns: [Pattern?; 4] = [none; 4],
   pay: ConnectionsPay,
 }
 
@@ -46,6 +60,45 @@ pub fn Series.skills(self) -> List<SkillId> {
 
 fn Series.connection(self) -> Connection {
   Connection { skills: @skills().map(skill => "{skill}"), bonus: Value.units(@tenths * 100) }
+}
+
+pub fn Pattern.wants(self) -> List<Want> {
+  if @third is some(third) { [@first, @second, third] } else { [@first, @second] }
+}
+
+fn points(tenths: Few) -> Value { Value.units(tenths * 100) }
+
+pub fn Want.step(self) -> Step {
+  match self {
+    :anything => Step {}
+    :skill(id) => Step { skill: "{id}" }
+    :group(group) => Step { group: "g{group}" }
+    :at_least(tenths) => Step { min_value: points(tenths) }
+    :at_most(tenths) => Step { max_value: points(tenths) }
+    :all_of(skill, group, [a, b]) => Step {
+      skill: skill.map(id => "{id}"),
+      group: "g{group}",
+      min_value: points(min(a, b)),
+      max_value: points(max(a, b)),
+    }
+  }
+}
+
+// Each rule is named for its place among the patterns.
+pub fn World.connection_rules(self) -> List<ConnectionRule> {
+  var rules = List<ConnectionRule>()
+  for at, slot in @patterns {
+    pattern = slot else continue
+    steps = pattern.wants().map(want => want.step())
+    rules.push(ConnectionRule {
+      name: "r{at}",
+      bonus: points(pattern.tenths),
+      steps,
+      any_order: pattern.any_order,
+    })
+  }
+
+  rules
 }
 
 // Random moves seldom make a connection, so these are built from a world's own series.
@@ -86,6 +139,7 @@ pub fn World.rulebook(self) -> Rulebook {
   for group, cap in @group_caps { rules.add_group("g{group}", cap) }
   for id in 0..6 { rules.add_skill(@skill(id)) }
   for series in @listed_series() { rules.add_connection(series.connection()) }
+  for rule in @connection_rules() { rules.add_connection_rule(rule) }
   rules
 }
 
@@ -146,7 +200,45 @@ fn World.judge(self, moves: [Move]) -> (List<Verdict>, List<Skill>) {
   (verdicts, best.map(at => @skill(moves[at].skill)).sorted_by(skill => -skill.value.units))
 }
 
-// Writes the routine as text, with a bar at each break, and looks for each series in that.
+fn World.satisfies(self, id: SkillId, want: Want) -> Bool {
+  match want {
+    :anything => true
+    :skill(wanted) => id == wanted
+    :group(group) => @group_of[id] == group
+    :at_least(tenths) => @tenths[id] >= tenths
+    :at_most(tenths) => @tenths[id] <= tenths
+    :all_of(skill, group, [a, b]) =>
+      (skill else id) == id and @group_of[id] == group and min(a, b) <= @tenths[id] <= max(a, b)
+  }
+}
+
+// Tries each skill that may come first, and so on.
+fn World.can_give(self, ids: [SkillId], wants: [Want], any_order: Bool) -> Bool {
+  want = wants.first() else return ids.is_empty()
+  any at, id in ids {
+    (any_order or at == 0)
+      and @satisfies(id, want)
+      and @can_give(ids[..at] + ids[at + 1..], wants[1..], any_order)
+  }
+}
+
+// The place and the bonus of the pattern that these skills get, found from the largest bonus down.
+fn World.pattern_for(self, ids: [SkillId]) -> (Size, Few)? {
+  if @series.any(series => series.skills() == ids) { return none }
+  for tenths in reverse 0..4 {
+    for at, slot in @patterns {
+      pattern = slot else continue
+      if pattern.tenths == tenths and @can_give(ids, pattern.wants(), pattern.any_order) {
+        return (at, tenths)
+      }
+    }
+  }
+
+  none
+}
+
+// Writes the routine as text, with a bar at each break, and looks for each series in that. Then it
+// tries the patterns on each part that has no bar.
 fn World.bonus_tenths(self, moves: [Move]) -> Int {
   written = moves
     .map(move => match move.flaw {
@@ -166,7 +258,19 @@ fn World.bonus_tenths(self, moves: [Move]) -> Int {
     }
   }
 
-  total
+  var unbroken = List<List<SkillId>>()
+  for run in written.split('|') {
+    ids = run.bytes.map(digit => SkillId(digit - '0'))
+    for end in 0..=ids.size {
+      for start in 0..end {
+        if @pay is :every_time or not unbroken.has(ids[start..end]) {
+          unbroken.push(ids[start..end])
+        }
+      }
+    }
+  }
+
+  total + unbroken.sum(ids => @pattern_for(ids).map(found => found.1) else 0)
 }
 
 // All that went wrong with these moves, in the order that it happened.
@@ -180,17 +284,28 @@ fn breaks(moves: [Move], start: Size, size: Size) -> List<Break> {
   breaks
 }
 
-// Goes through the routine once, as a judge would, and tries each series at each element.
+// Goes through the routine once, as a judge would, and tries each series at each element, and
+// then each stretch that starts there.
 fn World.attempts(self, moves: [Move]) -> List<Attempt> {
   var attempts = List<Attempt>()
   for start in 0..moves.size {
+    var found = List<(Connection, Text?)>()
     for series in @listed_series() {
       skills = series.skills()
       if moves[start..].first_items(skills.size).map(move => move.skill) != skills { continue }
-      connection = series.connection()
+      found.push((series.connection(), none))
+    }
+
+    for end in start..=moves.size {
+      ids = moves[start..end].map(move => move.skill)
+      (at, tenths) = @pattern_for(ids) else continue
+      found.push((Connection { skills: ids.map(id => "{id}"), bonus: points(tenths) }, "r{at}"))
+    }
+
+    for (connection, rule) in found {
       paid =
         attempts.first_where(other => other.connection == connection and other.outcome is :earned)
-      outcome: Outcome = if breaks(moves, start, skills.size).first() is some(cause) {
+      outcome: Outcome = if breaks(moves, start, connection.skills.size).first() is some(cause) {
         :broken(cause)
       } else if paid is some(first) and @pay is :once {
         :repeat(first.start)
@@ -198,7 +313,7 @@ fn World.attempts(self, moves: [Move]) -> List<Attempt> {
         :earned
       }
 
-      attempts.push(Attempt { connection, start, outcome })
+      attempts.push(Attempt { connection, start, outcome, rule })
     }
   }
 

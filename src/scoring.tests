@@ -1,5 +1,5 @@
 import ./helpers { any_skills, beam_rules, perform }
-import ./model { Flaw, Move, Phrase, Series, World }
+import ./model { Flaw, Move, Pattern, Phrase, Series, World }
 import ./rulebook { Connection, ConnectionsPay, Value }
 
 test "the difficulty is the counted values plus the bonuses" {
@@ -78,6 +78,22 @@ test "every routine of up to four elements and two skills matches it too" {
       Series { first: 0, second: 0, third: 0, tenths: 3 },
       Series { first: 1, second: 0, third: none, tenths: 0 },
     ],
+    patterns: if each(false, true) {
+      [
+        Pattern { first: :anything, second: :anything, third: none, tenths: 1, any_order: false },
+        Pattern { first: :group(1), second: :skill(0), third: none, tenths: 1, any_order: true },
+        Pattern {
+          first: :anything,
+          second: :skill(1),
+          third: :group(0),
+          tenths: 3,
+          any_order: true,
+        },
+        Pattern { first: :skill(1), second: :at_most(1), third: none, tenths: 2, any_order: false },
+      ]
+    } else {
+      [none; 4]
+    },
     pay: each(ConnectionsPay.all),
   }
 
