@@ -217,7 +217,10 @@ pub fn find_attempts(rules: Rulebook, routine: [Element]) -> List<Attempt> {
 
   var attempts = List<Attempt>()
   for at, connection in rules.connections {
-    invariant every attempt in attempts { rules.connections[..at].has(attempt.connection) }
+    invariant every attempt in attempts {
+      attempt.rule is none and rules.connections[..at].has(attempt.connection)
+    }
+
     invariant every done in rules.connections[..at] { lists_every_attempt(attempts, routine, done) }
     invariant every j, later in attempts {
       every i in 0..j {
@@ -230,6 +233,24 @@ pub fn find_attempts(rules: Rulebook, routine: [Element]) -> List<Attempt> {
   }
 
   for size in 0..routine.size + 1 {
+    invariant bonuses_earned(attempts)
+      == listed_bonuses_due(rules, routine)
+        + range_list(0, size).sum(shorter => stretches_due(rules, routine, shorter))
+    invariant every attempt in attempts {
+      attempt.rule is none or attempt.connection.skills.size < size
+    }
+
+    invariant every connection in rules.connections {
+      lists_every_attempt(attempts, routine, connection)
+    }
+
+    invariant every shorter in 0..size { lists_every_stretch(rules, attempts, routine, shorter) }
+    invariant every j, later in attempts {
+      every i in 0..j {
+        attempts[i].start != later.start or goes_before(rules, attempts[i], later)
+      }
+    }
+
     if rules.connection_rules.any(rule => rule.steps.size == size) {
       attempts.append(rule_attempts(rules, routine, size))
     }
@@ -248,7 +269,9 @@ fn attempts_at(connection: Connection, pay: ConnectionsPay, routine: [Element]) 
   }
 
   claim every attempt in result {
-    attempt.connection == connection and is_true_attempt(routine, pay, attempt)
+    attempt.rule is none
+      and attempt.connection == connection
+      and is_true_attempt(routine, pay, attempt)
   }
 
   claim lists_every_attempt(result, routine, connection)
@@ -278,8 +301,33 @@ fn attempts_at(connection: Connection, pay: ConnectionsPay, routine: [Element]) 
 
 // The attempts at the stretches of this size that get a rule.
 fn rule_attempts(rules: Rulebook, routine: [Element], size: Size) -> List<Attempt> {
+  claim bonuses_earned(result) == stretches_due(rules, routine, size)
+  claim every attempt in result {
+    attempt.rule is not none
+      and attempt.connection.skills.size == size
+      and has_right_bonus(rules, attempt)
+      and is_true_attempt(routine, rules.connections_pay, attempt)
+  }
+
+  claim lists_every_stretch(rules, result, routine, size)
+  claim result.all_distinct(attempt => attempt.start)
+
   var attempts = List<Attempt>(), first_earned = Map<List<Text>, Size>()
   for start in 0..routine.size - size + 1 {
+    invariant bonuses_earned(attempts)
+      == range_list(0, start).sum(earlier => stretch_due(rules, routine, earlier, size))
+    invariant every attempt in attempts { attempt.start < start }
+    invariant every skills, first in first_earned {
+      first < start and is_first_performance(routine, skills, first)
+    }
+
+    invariant every earlier in 0..start {
+      skills = stretch(routine, earlier, size)
+      if rule_due(rules, skills) is not none and is_performed(routine, skills, earlier) {
+        first_earned.has(skills)
+      }
+    }
+
     skills = routine[start..start + size].map(element => element.skill)
     rule = rule_for(rules, skills) else continue
     first = first_earned.get(skills)

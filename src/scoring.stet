@@ -72,6 +72,16 @@ pub fn score(rules: Rulebook, routine: [Element]) -> Score {
     every size in 0..=routine.size { lists_every_stretch(rules, result.attempts, routine, size) }
   }
 
+  // No stretch earns two bonuses, or even has two attempts.
+  claim if succeeds {
+    every j, later in result.attempts {
+      every i in 0..j {
+        result.attempts[i].start != later.start
+          or result.attempts[i].connection.skills.size != later.connection.skills.size
+      }
+    }
+  }
+
   // Under `once`, no two bonuses are paid for the same skills.
   claim if succeeds and rules.connections_pay is :once {
     every j, later in result.attempts {
