@@ -130,6 +130,16 @@ pub fn score(rules: Rulebook, routine: [Element]) -> Score {
   }
 }
 
+// Only the caps and the skills decide which elements count, so no connection or rule can change
+// that.
+pub proof fn bonuses_never_change_the_count(rules: Rulebook, other: Rulebook, routine: [Element]) {
+  require rules.overall_cap == other.overall_cap
+  require identical(rules.group_caps, other.group_caps) and identical(rules.skills, other.skills)
+  claim if score(rules, routine) returns a and score(other, routine) returns b {
+    a.verdicts == b.verdicts and a.counted == b.counted and a.element_total == b.element_total
+  }
+}
+
 fn to_points(thousandths: i128) -> Points {
   Points.units(Int.of(thousandths) else fail TooLarge {})
 }
