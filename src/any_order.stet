@@ -18,10 +18,11 @@ pub fn fits_in_any_order(skills: [Skill], steps: [Step]) -> Bool {
 
   if skills.size != steps.size { return false }
 
-  // Each step before `next` holds the skill at its own position. The other skills are spare.
   var held = copy skills
   for next in 0..steps.size {
     invariant held.size == steps.size and is_permutation(held, skills)
+
+    // Each step before `next` holds the skill at its own position. The other skills are spare.
     invariant are_seated(held, steps, next)
 
     if not seat(edit held, steps, next) { return false }
@@ -61,7 +62,6 @@ fn seat(edit held: List<Skill>, steps: [Step], next: Size) -> Bool {
   var is_asked = List.filled(next, false)
   var at = 0
   while at < requests.size {
-    invariant identical(held, old held) and is_asked.size == next and 0 <= at <= requests.size
     invariant is_chain(held, steps, next, requests, requests.size - 1)
     invariant every i, asked in is_asked {
       asked == any request in requests { request.step == i }
@@ -72,7 +72,6 @@ fn seat(edit held: List<Skill>, steps: [Step], next: Size) -> Bool {
 
     step = steps[requests[at].step]
     for spare in next..held.size {
-      invariant identical(held, old held)
       invariant every i in next..spare { not meets(held[i], step) }
 
       if fits(held[spare], step) {
@@ -84,14 +83,11 @@ fn seat(edit held: List<Skill>, steps: [Step], next: Size) -> Bool {
 
     spec left = is_asked.count(asked => not asked) + requests.size
     for holder in 0..next {
-      invariant is_asked.size == next and at < requests.size and step == steps[requests[at].step]
       invariant is_chain(held, steps, next, requests, requests.size - 1)
       invariant every i, asked in is_asked {
         asked == any request in requests { request.step == i }
       }
 
-      invariant every i in 0..at { has_asked_all(held, is_asked, steps[requests[i].step]) }
-      invariant every i in 0..holder { is_asked[i] or not meets(held[i], step) }
       invariant is_asked.count(asked => not asked) + requests.size == left
 
       if not is_asked[holder] and fits(held[holder], step) {

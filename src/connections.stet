@@ -281,6 +281,7 @@ fn attempts_at(connection: Connection, pay: ConnectionsPay, routine: [Element]) 
   for start in 0..routine.size {
     spec times = times_performed(routine, connection.skills, start)
 
+    // What's been earned so far is what the performances so far are due.
     invariant bonuses_earned(attempts) == due(connection, pay, times)
     invariant (first_earned is none) == (times == 0)
     invariant every attempt in attempts { attempt.start < start }

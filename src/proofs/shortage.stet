@@ -27,6 +27,7 @@ proof fn no_order_fits(held: [Skill], steps: [Step], is_asked: [Bool]) {
   prove every order: List<Skill> {
     if meets_in_order(order, steps) { not is_permutation(order, held) }
   } by {
+    // An order that fits would have more wanted skills than `held`, but reordering can't add any.
     sum_less(held, order, is_asked.size, skill => Int(is_wanted(skill, steps, is_asked)))
     permutation_sum(order, held, skill => Int(is_wanted(skill, steps, is_asked)))
   }
