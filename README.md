@@ -42,7 +42,19 @@ more, with up to three decimal places.
 | `skills` | Each has a `name`, a `value` and one of the listed groups as its `group` | required |
 | `overall_cap` | How many elements count in all | no limit |
 | `connections` | Each has two or more `skills`, in order, and a `bonus` | none |
+| `connection_rules` | Each has a `name`, a `bonus` and two or more `steps`, and may have `any_order` | none |
 | `connections_pay` | Whether an identical connection pays `"once"` or `"every_time"` | `"once"` |
+
+**A connection rule** pays by group and value, so that the pairs needn't be listed by name:
+
+    {"name": "mixed", "bonus": 0.1, "any_order": true,
+     "steps": [{"group": "acro", "min_value": 0.4}, {"group": "dance"}]}
+
+A step may have a `skill`, a `group`, a `min_value` and a `max_value`. A skill fits it if it meets
+all that are given, limits included, so `{}` fits any skill in the table. A stretch of consecutive
+elements needs one for each step, in order unless `any_order` is true. It gets only the largest rule
+that it fits, and the report names it: `switch leap + front aerial (mixed)`. To make an exception,
+list those skills in `connections`, and that entry alone applies.
 
 **The routine** is CSV, as in [examples/routine.csv](examples/routine.csv), with a row for each
 element in the order performed. `skill` is spelled exactly as in the rules. `recognized` and
@@ -73,6 +85,10 @@ test "a squeezed-out element still completes a connection" {
 }
 ```
 
+`rules.add_connection_rule` adds a `ConnectionRule`, as in
+[routine_credit.tests](routine_credit.tests). In `scored.attempts`, each attempt's `rule` is the
+name of the rule that its stretch got, or none for a connection that's listed by name.
+
 `parse_rulebook` and `parse_routine` read the two files, and `render` lays a score out as the
 command does. [routine_credit.stet](routine_credit.stet) lists all that you can import.
 
@@ -84,9 +100,15 @@ Proved of scoring, for every rulebook and routine:
   performance. An element is only squeezed out by a cap that's filled with skills that are worth
   more, or are worth the same and were recognized earlier. If both caps are full, the group's is
   named.
-- The list of attempts has each place where the skills of one of the rulebook's connections come one
-  after another, once, and nothing else. They're in the order that they start, and then in the
-  rulebook's order.
+- Rulebooks with the same caps and skills count the same elements, whatever their connections and
+  connection rules.
+- A stretch gets the largest rule that it fits, and the first listed on a tie. It gets none if its
+  skills are listed as a connection, or one isn't in the table. It fits an any-order rule just when
+  some order of its skills fits the steps.
+- The list of attempts has each place where the skills of a listed connection come one after
+  another, each stretch that gets a rule, with that rule's name and bonus, and nothing else. No
+  stretch is there twice, so none earns two bonuses. They're in the order that they start, with
+  listed connections first, in the rulebook's order, and then the others, shortest first.
 - An attempt earns its bonus just when its skills were recognized and performed back to back with no
   pause and, under `once`, it's the first that was. A later one names that first one, and a broken
   one names its first break. Which elements count has no bearing on any of that.
@@ -98,12 +120,13 @@ Proved of scoring, for every rulebook and routine:
 
 Proved of the rulebook:
 - Each skill's group is listed, and each connection has two or more listed skills. No connection is
-  there twice, and no skill or group is there under two spellings of one name. Which spellings are
-  one name is only tested.
-- Adding a group, a skill or a connection stores just what was given, and leaves the rest alone.
-  It's refused just for the mistakes in the tables that NOTES.md lists, and then changes nothing.
-- A rulebook from a file has exactly the caps, skills, connections and `connections_pay` that the
-  JSON decoder read.
+  there twice, each connection rule has two or more steps, and no skill, group or rule is there
+  under two spellings of one name. Which spellings are one name is only tested.
+- Adding a group, a skill, a connection or a connection rule stores just what was given, and leaves
+  the rest alone. It's refused just for the mistakes in the tables that NOTES.md lists, and then
+  changes nothing.
+- A rulebook from a file has exactly the caps, skills, connections, connection rules and
+  `connections_pay` that the JSON decoder read.
 
 Proved of the report: whatever a group is named, the words for its cap differ from those for any
 other reason.
@@ -112,13 +135,15 @@ Otherwise the proofs start from what the decoders read, and stop at the `Score`.
 tested:
 - Decoding the JSON, that a valid file is accepted, and all of reading the CSV.
 - Which names count as blank or padded, and which mistake a refused rulebook's message names.
+- That an any-order rule of twenty steps is answered at once.
 - The rest of the printed report, the messages and the exit codes.
 - That the command, and the one-line functions in routine_credit.stet, pass on what they're given.
 
-A slow model in src/model.tests tries every subset of the elements. The tests compare whole scores
-with it, on generated tables of four groups and on every short routine of two skills. They also give
-generated files to the command and compare each line of its report, and run 100,000 elements through
-the built command.
+A slow model in src/model.tests tries every subset of the elements, and every order of a stretch.
+The tests compare whole scores with it, on generated tables of four groups and up to four connection
+rules, and on every short routine of two skills. They also give generated files to the command and
+compare each line of its report, and run 100,000 elements through the built command, with and
+without connection rules.
 
 Checked at run time: `Rulebook.group_cap` panics for a group that isn't listed. `render` panics
 unless the score has a verdict for each element, and the rulebook has each recognized skill. Beyond

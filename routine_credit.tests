@@ -12,7 +12,6 @@ test "a squeezed-out element still completes a connection" {
   expect scored.difficulty == 0.6
 }
 
-// So is this.
 test "a caller adds a rule, and sees which stretch got it" {
   var rules = Rulebook(overall_cap: 8)
   rules.add_group("acro", cap: 5)
