@@ -3,8 +3,9 @@
 # steps in any order.
 set -eu
 
-# Skill i is worth i % 20 thousandths, so any twenty in a row have each value once. Step i of "ladder"
-# takes a value of at least i, so there's just one way to fill it. "Too steep" can't quite be filled.
+# Skill i is worth i % 20 thousandths, so any twenty in a row have each value once. Step i of
+# "ladder" takes a value of at least i, so there's just one way to fill it. "Too steep" can't quite
+# be filled.
 awk 'function ladder(name, bonus, lowest,  i) {
   printf "{\"name\": \"%s\", \"bonus\": %s, \"any_order\": true, \"steps\": [", name, bonus
   for (i = 0; i < 20; i++) printf "%s{\"min_value\": 0.%03d}", i ? "," : "", i < lowest ? lowest : i
