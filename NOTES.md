@@ -1,7 +1,10 @@
 # Notes
 
 ## Open questions about the spec
-None.
+- Should choreography between two skills break their connection, even if every row flows? The
+  ticket doesn't say. For now it does, since rule 4 allows nothing between them. Their skills didn't
+  come one after another, so the report has no row for that connection, though their numbers are
+  consecutive.
 
 ## Rules that must always hold
 1. No skill earns its value twice, and an element that the judges didn't recognize earns nothing.
@@ -17,6 +20,9 @@ None.
 8. A rule's bonus needs recognized elements performed back to back with no pause, and a repeat or a
    squeezed-out element still completes it.
 9. Connection rules never change which elements count, and without any, my report is as before.
+10. Choreography earns no value, and takes no place under a cap.
+11. Every element number that I'm shown points to the right line of the report.
+12. Without any choreography, my report is as before.
 
 ## Other rules that a user would notice
 - A skill has one group, and each name in the table is a different skill.
@@ -44,6 +50,14 @@ None.
 - The last element may be marked as flowing, which has no effect.
 - A routine spells skills exactly as the table does. A recognized element that isn't in the table is
   an error, and no score is printed. An unrecognized one may have any name, or none.
+- A row is choreography if its name is in `choreography`, spelled exactly, whether or not it's marked
+  as recognized. Its marks have to be filled in, as on any row. In another spelling, it's an element
+  that isn't in the table.
+- Choreography has no line in the report and no number. Elements are numbered from 1 without it, in
+  both tables, in the reasons and in the message for a skill that isn't in the table. A message that
+  gives a line of the file gives the real line. A routine of only choreography has an empty one's
+  report.
+- Choreography fits no step, and no connection or stretch runs across it.
 - The rules are refused if they list a group, a skill or a connection twice, name a group or a skill
   that isn't listed, have a connection of fewer than two skills, or have an unknown or repeated
   field. A skill's name can't be blank, or begin or end with a space. Two skills' names, or two
@@ -54,6 +68,10 @@ None.
   isn't listed, or a minimum above its maximum. The message gives the first mistake, with the rule's
   name and the unlisted skill or group. A rule that no skill fits is accepted, and so is a rule's
   name that begins or ends with a space.
+- The rules are also refused if a name in `choreography` is blank, begins or ends with a space, is
+  listed twice or is also a skill's (the last two judged as skills' names are). The message gives
+  the name, unless it's blank. A connection or a step that names choreography is refused as for any
+  unlisted skill.
 - A routine is UTF-8, with commas between its cells. Its columns may come in any order, other
   columns are ignored, and spaces around a cell are dropped. A mark may also be true or false, Y or
   N, T or F, on or off, or 1 or 0, but not empty. A blank row is skipped, so the rows around it can
