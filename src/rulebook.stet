@@ -34,10 +34,13 @@ pub type Rulebook {
   pub readonly skills: Map<Text, Skill> = Map(),
   pub readonly connections: List<Connection> = [],
   pub readonly connection_rules: List<ConnectionRule> = [],
+  // The names of a routine's rows that aren't elements, such as "pose".
+  pub readonly choreography: Set<Text> = Set(),
   group_name_keys: Set<Text> = Set(),
   skill_name_keys: Set<Text> = Set(),
   connected_skills: Set<List<Text>> = Set(),
   rule_name_keys: Set<Text> = Set(),
+  choreography_name_keys: Set<Text> = Set(),
 }
   claim every name, skill in @skills { skill.name == name }
 
@@ -64,7 +67,16 @@ pub type Rulebook {
   claim @connection_rules.all_distinct(rule => spelling_key(rule.name))
   claim every rule in @connection_rules { rule.steps.size >= 2 }
 
-  // The four sets are only indexes of the tables.
+  // No choreography is a skill, in any spelling, or is there under two.
+  claim every name in @choreography {
+    every skill, _ in @skills { spelling_key(name) != spelling_key(skill) }
+  }
+
+  claim every name in @choreography {
+    every other in @choreography { name == other or spelling_key(name) != spelling_key(other) }
+  }
+
+  // The five private sets are only indexes of the tables.
   claim every name, _ in @group_caps { @group_name_keys.has(spelling_key(name)) }
   claim every key in @group_name_keys {
     any name, _ in @group_caps { spelling_key(name) == key }
@@ -79,6 +91,10 @@ pub type Rulebook {
   claim every rule in @connection_rules { @rule_name_keys.has(spelling_key(rule.name)) }
   claim every key in @rule_name_keys {
     any rule in @connection_rules { spelling_key(rule.name) == key }
+  }
+  claim every name in @choreography { @choreography_name_keys.has(spelling_key(name)) }
+  claim every key in @choreography_name_keys {
+    any name in @choreography { spelling_key(name) == key }
   }
 
 pub type RulebookError =
@@ -96,6 +112,10 @@ pub type RulebookError =
   | unknown_skill_in_rule(rule: Text, skill: Text)
   | unknown_group_in_rule(rule: Text, group: Text)
   | minimum_above_maximum(rule: Text)
+  | blank_choreography_name
+  | padded_choreography_name(name: Text)
+  | duplicate_choreography(name: Text)
+  | both_skill_and_choreography(name: Text)
 
 pub RulebookError is Shown {
   fn text(self) -> Text {
@@ -119,6 +139,11 @@ pub RulebookError is Shown {
         "the connection rule \"{rule}\" has the group \"{group}\", which isn't listed"
       :minimum_above_maximum(rule) =>
         "the connection rule \"{rule}\" has a step whose min_value is above its max_value"
+      :blank_choreography_name => "a name in the list of choreography is blank"
+      :padded_choreography_name(name) => "the choreography \"{name}\" begins or ends with a space"
+      :duplicate_choreography(name) => "the choreography \"{name}\" is listed twice"
+      :both_skill_and_choreography(name) =>
+        "\"{name}\" is listed both as a skill and as choreography"
     }
   }
 }
@@ -141,7 +166,7 @@ fn joined(skills: [Text]) -> Text { skills.join(" + ") }
 pub fn Rulebook.new(overall_cap: Cap, connections_pay: ConnectionsPay = :once) -> Rulebook {
   claim result.overall_cap == overall_cap and result.connections_pay == connections_pay
   claim result.group_caps.is_empty() and result.skills.is_empty() and result.connections.is_empty()
-  claim result.connection_rules.is_empty()
+  claim result.connection_rules.is_empty() and result.choreography.is_empty()
 
   Rulebook { overall_cap, connections_pay }
 }
@@ -175,6 +200,7 @@ pub fn Rulebook.add_skill(edit self, take skill: Skill) fails RulebookError {
     == (spelling_key(skill.name).is_empty()
       or unicode.trim(skill.name) != skill.name
       or not @group_caps.has(skill.group)
+      or (any name in @choreography { spelling_key(name) == spelling_key(skill.name) })
       or any name, _ in old @skills { spelling_key(name) == spelling_key(skill.name) })
   claim if fails { identical(self, old self) }
   claim if succeeds {
@@ -191,6 +217,7 @@ pub fn Rulebook.add_skill(edit self, take skill: Skill) fails RulebookError {
   key = spelling_key(skill.name)
   if key.is_empty() { fail RulebookError.blank_skill_name }
   if @skill_name_keys.has(key) { fail RulebookError.duplicate_skill(skill.name) }
+  if @choreography_name_keys.has(key) { fail RulebookError.both_skill_and_choreography(skill.name) }
 
   // A routine file's cells are trimmed, so it could never name such a skill.
   if unicode.trim(skill.name) != skill.name { fail RulebookError.padded_skill_name(skill.name) }
@@ -267,6 +294,35 @@ pub fn Rulebook.add_connection_rule(edit self, take rule: ConnectionRule) fails 
 
   @rule_name_keys.add(key)
   @connection_rules.push(rule)
+}
+
+pub fn Rulebook.add_choreography(edit self, name: Str) fails RulebookError {
+  claim fails
+    == (spelling_key(name).is_empty()
+      or unicode.trim(name) != name
+      or (any other in old @choreography { spelling_key(other) == spelling_key(name) })
+      or any skill, _ in @skills { spelling_key(skill) == spelling_key(name) })
+  claim if fails { identical(self, old self) }
+  claim if succeeds {
+    every other: Text {
+      @choreography.has(other) == (other == name or (old @choreography).has(other))
+    }
+  }
+
+  claim identical(self, Rulebook {
+    ..old self,
+    choreography: @choreography,
+    choreography_name_keys: @choreography_name_keys,
+  })
+
+  key = spelling_key(name)
+  if key.is_empty() { fail RulebookError.blank_choreography_name }
+  if @choreography_name_keys.has(key) { fail RulebookError.duplicate_choreography(name) }
+  if @skill_name_keys.has(key) { fail RulebookError.both_skill_and_choreography(name) }
+  if unicode.trim(name) != name { fail RulebookError.padded_choreography_name(name) }
+
+  @choreography_name_keys.add(key)
+  @choreography.add(name)
 }
 
 pub fn Rulebook.lists_connection(self, skills: [Text]) -> Bool { @connected_skills.has(skills) }

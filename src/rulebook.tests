@@ -128,16 +128,22 @@ test "two names clash just when they have the same words, however they're typed"
     var listed = Rulebook(none)
     listed.add_group(name, 1)
     listed.add_skill(Skill { name, value: 0.1, group: name })
+    var danced = Rulebook(none)
+    danced.add_choreography(name)
     for other_words in names {
       other = other_style.write(other_words)
       skill = Skill { name: other, value: 0.1, group: name }
-      var rules = copy listed
+      var rules = copy listed, with_skill = copy listed, with_choreography = copy danced
       if other_words == words {
         expect rules.add_skill(skill) fails :duplicate_skill(_)
         expect rules.add_group(other, 1) fails :duplicate_group(_)
+        expect with_skill.add_choreography(other) fails :both_skill_and_choreography(_)
+        expect with_choreography.add_choreography(other) fails :duplicate_choreography(_)
       } else {
         rules.add_skill(skill)
         rules.add_group(other, 1)
+        with_skill.add_choreography(other)
+        with_choreography.add_choreography(other)
       }
     }
   }
@@ -202,4 +208,48 @@ test "a step's skill and group have to be listed, and its limits in order" {
   upside_down = rule_ending_in(Step { min_value: 0.301, max_value: 0.3 })
   expect rules.add_connection_rule(upside_down) fails :minimum_above_maximum("pair")
   expect rules == with_back_tuck()
+}
+
+fn with_pose() -> Rulebook {
+  var rules = with_back_tuck()
+  rules.add_choreography("pose")
+  rules
+}
+
+test "choreography is kept as it's spelled, and may share a group's name" {
+  var rules = with_pose()
+  rules.add_choreography("Chassé")
+  rules.add_choreography("dance")
+  expect rules.choreography == Set.of(["pose", "Chassé", "dance"])
+  expect rules.skills == with_back_tuck().skills
+}
+
+test "choreography needs a name of its own, with no space around it" {
+  var rules = with_pose()
+  for name in ["", " ", "\u{a0}\u{200b}"] {
+    expect rules.add_choreography(name) fails :blank_choreography_name
+  }
+
+  for name in [" wave", "wave ", "wave\u{a0}"] {
+    expect rules.add_choreography(name) fails :padded_choreography_name(_)
+  }
+
+  expect rules.add_choreography("Pose") fails :duplicate_choreography("Pose")
+  expect rules == with_pose()
+}
+
+test "no name is both a skill and choreography, whichever is added first" {
+  var rules = with_pose()
+  expect rules.add_choreography("Back Tuck") fails :both_skill_and_choreography("Back Tuck")
+  pose = Skill { name: "Pose", value: 0, group: "dance" }
+  expect rules.add_skill(pose) fails :both_skill_and_choreography("Pose")
+  expect rules == with_pose()
+}
+
+test "neither a connection nor a step can name choreography" {
+  var rules = with_pose()
+  connection = Connection { skills: ["pose", "back tuck"], bonus: 0.1 }
+  expect rules.add_connection(connection) fails :unknown_skill_in_connection("pose")
+  rule = rule_ending_in(Step { skill: "pose" })
+  expect rules.add_connection_rule(rule) fails :unknown_skill_in_rule("pair", "pose")
 }
