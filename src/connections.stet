@@ -1,5 +1,6 @@
 // Finds a routine's connections. This sees the routine as it was performed, and nothing of which
-// elements count, so a repeat or a cap can neither break a connection nor make one.
+// elements count, so a repeat or a cap can neither break a connection nor make one. Choreography
+// is never a skill, so it fits nothing, and keeps its neighbors apart.
 import ./fitting { rule_due, rule_for }
 import ./routine { Element }
 import ./rulebook { Connection, ConnectionsPay, Rulebook, Value }

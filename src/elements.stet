@@ -12,20 +12,22 @@ pub type Verdict =
   | repeat(first: Size)
   | group_full
   | routine_full
+  // The row isn't an element, so the report leaves it out.
+  | choreography
 
 pub data Credit {
-  // One for each element, in the order performed.
+  // One for each row, in the order performed.
   verdicts: List<Verdict>,
   // The skills of the counted elements, with the most valuable first.
   counted: List<Skill>,
 }
 
 // A recognized element names a skill that the rulebook doesn't have.
-pub data UnknownSkill { position: Size, skill: Text }
+pub data UnknownSkill { position: Size, number: Size, skill: Text }
 
 pub UnknownSkill is Shown {
   fn text(self) -> Text {
-    "element {@position + 1}, \"{@skill}\", isn't in the table of skills"
+    "element {@number}, \"{@skill}\", isn't in the table of skills"
   }
 }
 
@@ -41,16 +43,23 @@ spec fn is_first(routine: [Element], position: Int, name: Str) -> Bool {
 
 pub spec fn has_unknown_skill(rules: Rulebook, routine: [Element]) -> Bool {
   any element in routine {
-    element.is_recognized and not rules.skills.has(element.skill)
+    element.is_recognized
+      and not rules.skills.has(element.skill)
+      and not rules.choreography.has(element.skill)
   }
 }
 
-// The error names the first recognized element that isn't in the table.
+// The error names the first recognized element that isn't in the table, and gives its number.
 pub spec fn is_first_unknown(rules: Rulebook, routine: [Element], unknown: UnknownSkill) -> Bool {
   unknown.position < routine.size
     and performs(routine[unknown.position], unknown.skill)
     and not rules.skills.has(unknown.skill)
+    and not rules.choreography.has(unknown.skill)
     and not has_unknown_skill(rules, routine[..unknown.position])
+    and unknown.number
+      == unknown.position
+        + 1
+        - routine[..unknown.position].count(row => rules.choreography.has(row.skill))
 }
 
 // These skills could count together: they fit the caps, and each was performed and recognized.
@@ -69,11 +78,12 @@ pub spec fn is_true_verdict(
   verdict: Verdict,
 ) -> Bool {
   element = routine.get(position) else return false
+  if rules.choreography.has(element.skill) { return verdict is :choreography }
   if not element.is_recognized { return verdict is :unrecognized }
   skill = rules.skills.get(element.skill) else return false
   is_new = is_first(routine, position, element.skill)
   match verdict {
-    :unrecognized => false
+    :unrecognized | :choreography => false
     :repeat(first) => first < position and is_first(routine, first, element.skill)
     :counted => is_new and counted.has(skill)
     :group_full => is_new and not counted.has(skill) and loses_to_group(rules, counted, skill)
@@ -134,7 +144,9 @@ pub fn credit(rules: Rulebook, routine: [Element]) -> Credit {
     }
 
     invariant every earlier in 0..position {
-      if routine[earlier].is_recognized { first_positions.has(routine[earlier].skill) }
+      if routine[earlier].is_recognized and not rules.choreography.has(routine[earlier].skill) {
+        first_positions.has(routine[earlier].skill)
+      }
     }
 
     invariant every _, first in first_positions { first < position }
@@ -144,9 +156,13 @@ pub fn credit(rules: Rulebook, routine: [Element]) -> Credit {
       }
     }
 
+    if rules.choreography.has(element.skill) { continue }
     if not element.is_recognized or first_positions.has(element.skill) { continue }
-    skill = rules.skills.get(element.skill)
-      else fail UnknownSkill { position, skill: element.skill }
+    skill = rules.skills.get(element.skill) else {
+      number = routine[..position].count(row => not rules.choreography.has(row.skill)) + 1
+      fail UnknownSkill { position, number, skill: element.skill }
+    }
+
     first_positions[element.skill] = position
     offered.push(skill)
   }
@@ -166,7 +182,9 @@ pub fn credit(rules: Rulebook, routine: [Element]) -> Credit {
     }
 
     verdicts.push(
-      if not element.is_recognized {
+      if rules.choreography.has(element.skill) {
+        :choreography
+      } else if not element.is_recognized {
         :unrecognized
       } else if first_positions[element.skill] != position {
         :repeat(first_positions[element.skill])

@@ -1,4 +1,4 @@
-import ./helpers { beam_rules, perform }
+import ./helpers { beam_rules, perform, with_pose }
 
 fn verdicts(rules: Rulebook, shorthand: Str) -> List<Verdict> {
   credit(rules, perform(shorthand)).verdicts
@@ -35,5 +35,25 @@ test "a tie goes to the element that was recognized first" {
 
 test "only a recognized element has to be in the table" {
   expect verdicts(beam_rules(), "wobble?") == [:unrecognized]
-  expect verdicts(beam_rules(), "tuck wobble") fails UnknownSkill { position: 1, skill: "wobble" }
+  expect verdicts(beam_rules(), "tuck wobble") fails UnknownSkill {
+    position: 1,
+    number: 2,
+    skill: "wobble",
+  }
+}
+
+test "choreography takes no place under a cap, and is no repeat, however it's marked" {
+  result = credit(with_pose(beam_rules(overall: 1)), perform("pose pose? turn pose+ turn"))
+  expect result.verdicts == [:choreography, :choreography, :counted, :choreography, :repeat(2)]
+  expect result.counted.map(skill => skill.name) == ["turn"]
+}
+
+test "another spelling of choreography is an element, which is numbered without it" {
+  rules = with_pose(beam_rules())
+  expect verdicts(rules, "Pose?") == [:unrecognized]
+  expect verdicts(rules, "pose wobble? pose? Pose pose") fails UnknownSkill {
+    position: 3,
+    number: 2,
+    skill: "Pose",
+  }
 }

@@ -21,6 +21,11 @@ pub fn beam_rules(
   rules
 }
 
+pub fn with_pose(take rules: Rulebook) -> Rulebook {
+  rules.add_choreography("pose")
+  rules
+}
+
 // A rule that any `size` skills in the table fit.
 pub fn any_skills(name: Str, size: Size, bonus: Value = 0.1) -> ConnectionRule {
   ConnectionRule { name, bonus, steps: List.filled(size, Step {}) }

@@ -140,6 +140,7 @@ fn expected_lines(world: World, moves: [Move]) -> List<Text> {
       :repeat(first) => "not counted: repeats element {first + 1}"
       :group_full => "not counted: squeezed out by the {group} group's cap"
       :routine_full => "not counted: squeezed out by the overall cap"
+      :choreography => continue
     }
 
     lines.push("{at + 1} {move.skill} {group} 0.{world.tenths[move.skill]}00 {reason}")

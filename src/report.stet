@@ -1,4 +1,4 @@
-// Lays a score out for a coach, who numbers the elements from 1.
+// Lays a score out for a coach, who numbers the elements from 1 and leaves choreography out.
 import unicode
 import ./connections { Attempt, Outcome }
 import ./elements { Verdict }
@@ -9,16 +9,36 @@ import ./scoring { Score }
 // `score` has to be this routine's.
 pub fn render(rules: Rulebook, routine: [Element], score: Score) -> Text {
   require score.verdicts.size == routine.size
-  require routine.all(element => not element.is_recognized or rules.skills.has(element.skill))
+  require routine.all(
+    element => not element.is_recognized
+      or rules.skills.has(element.skill)
+      or rules.choreography.has(element.skill)
+  )
 
+  numbers = element_numbers(score.verdicts)
   var sections = List<Text>()
-  if not routine.is_empty() { sections.push(element_table(rules, routine, score)) }
-  if not score.attempts.is_empty() { sections.push(connection_table(score)) }
+  if score.verdicts.any(verdict => verdict is not :choreography) {
+    sections.push(element_table(rules, routine, score, numbers))
+  }
+
+  if not score.attempts.is_empty() { sections.push(connection_table(score, numbers)) }
   sections.push(totals(score))
   sections.join("\n")
 }
 
-fn element_table(rules: Rulebook, routine: [Element], score: Score) -> Text {
+// For each position, how many elements there are up to and including it. That's an element's
+// number.
+fn element_numbers(verdicts: [Verdict]) -> List<Size> {
+  var numbers = List<Size>(), elements_so_far = 0
+  for verdict in verdicts {
+    if verdict is not :choreography { elements_so_far += 1 }
+    numbers.push(elements_so_far)
+  }
+
+  numbers
+}
+
+fn element_table(rules: Rulebook, routine: [Element], score: Score, numbers: [Size]) -> Text {
   var rows: List<List<Text>> = [["#", "Element", "Group", "Value", "Result"]]
   for position, element in routine {
     // An unrecognized element needn't be in the table.
@@ -27,37 +47,48 @@ fn element_table(rules: Rulebook, routine: [Element], score: Score) -> Text {
       none => ("-", "-")
     }
 
-    result = verdict_text(score.verdicts[position], group)
-    rows.push(["{position + 1}", element.skill, group, value, result])
+    result = verdict_text(score.verdicts[position], group, numbers) else continue
+    rows.push(["{numbers[position]}", element.skill, group, value, result])
   }
 
   unicode.format_table(rows, [:right, :left, :left, :right])
 }
 
-fn verdict_text(verdict: Verdict, group: Str) -> Text {
+// Choreography has no line, and so no text.
+fn verdict_text(verdict: Verdict, group: Str, numbers: [Size]) -> Text? {
   match verdict {
     :counted => "counted"
     :unrecognized => "not counted: not recognized"
-    :repeat(first) => "not counted: repeats element {first + 1}"
+    :repeat(first) => "not counted: repeats element {numbers[first]}"
     :group_full => "not counted: squeezed out by the {group} group's cap"
     :routine_full => "not counted: squeezed out by the overall cap"
+    :choreography => none
   }
 }
 
 // Whatever the coach names a group, its cap can't be mistaken for another reason.
 claim every group: Text {
-  every other: Verdict {
-    other is :group_full or verdict_text(other, group) != verdict_text(:group_full, group)
+  every numbers: List<Size> {
+    every other: Verdict {
+      if verdict_text(other, group, numbers) returns text {
+        other is :group_full or text != verdict_text(:group_full, group, numbers)
+      }
+    }
   }
 }
 
-fn connection_table(score: Score) -> Text {
+fn connection_table(score: Score, numbers: [Size]) -> Text {
   var rows: List<List<Text>> = [["#", "Connection", "Bonus", "Result"]]
   for attempt in score.attempts {
     connection = attempt.connection
     size = connection.skills.size
-    result = outcome_text(attempt.outcome, size)
-    rows.push([span(attempt.start, size), attempt_name(attempt), "{connection.bonus}", result])
+    result = outcome_text(attempt.outcome, size, numbers)
+    rows.push([
+      span(attempt.start, size, numbers),
+      attempt_name(attempt),
+      "{connection.bonus}",
+      result,
+    ])
   }
 
   unicode.format_table(rows, [:right, :left, :right])
@@ -68,16 +99,18 @@ fn attempt_name(attempt: Attempt) -> Text {
   if attempt.rule is some(rule) { "{skills} ({rule})" } else { skills }
 }
 
-fn outcome_text(outcome: Outcome, size: Size) -> Text {
+fn outcome_text(outcome: Outcome, size: Size, numbers: [Size]) -> Text {
   match outcome {
     :earned => "earned"
-    :repeat(first) => "not earned: already earned at {span(first, size)}"
-    :broken(:pause(after)) => "not earned: pause after element {after + 1}"
-    :broken(:unrecognized(position)) => "not earned: element {position + 1} not recognized"
+    :repeat(first) => "not earned: already earned at {span(first, size, numbers)}"
+    :broken(:pause(after)) => "not earned: pause after element {numbers[after]}"
+    :broken(:unrecognized(position)) => "not earned: element {numbers[position]} not recognized"
   }
 }
 
-fn span(start: Size, size: Size) -> Text { "{start + 1}-{start + size}" }
+fn span(start: Size, size: Size, numbers: [Size]) -> Text {
+  "{numbers[start]}-{numbers[start + size - 1]}"
+}
 
 fn totals(score: Score) -> Text {
   rows: List<List<Text>> = [

@@ -1,6 +1,6 @@
 import sim
 import tasks
-import ./helpers { any_skills, beam_rules, perform }
+import ./helpers { any_skills, beam_rules, perform, with_pose }
 import ./rulebook { Cap, Skill }
 
 fn report(rules: Rulebook, shorthand: Str) -> Text {
@@ -73,6 +73,16 @@ test "a rule's name can't send control characters to the terminal, or add a line
 
 test "an empty routine has only its totals" {
   expect report(beam_rules(), "") == "Elements     0.000\nConnections  0.000\nDifficulty   0.000\n"
+}
+
+test "choreography has no line, and every number leaves it out" {
+  rules = with_pose(beam_rules())
+  expect report(rules, "pose turn pose? flic flic+ flic+ flic+ layout? pose+ pose turn pose")
+    == report(beam_rules(), "turn flic flic+ flic+ flic+ layout? turn")
+}
+
+test "a routine of only choreography has an empty one's report" {
+  expect report(with_pose(beam_rules()), "pose+ pose?") == report(beam_rules(), "")
 }
 
 test "a name can't send control characters to the terminal" {

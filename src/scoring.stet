@@ -12,7 +12,7 @@ import ./rulebook { Points, Rulebook, Skill }
 import ./selection { worth }
 
 pub data Score {
-  // One for each element, in the order performed.
+  // One for each row, choreography included, in the order performed.
   verdicts: List<Verdict>,
   // The skills of the counted elements, with the most valuable first.
   counted: List<Skill>,

@@ -1,4 +1,4 @@
-import ./helpers { any_skills, beam_rules, perform }
+import ./helpers { any_skills, beam_rules, perform, with_pose }
 import ./model { Flaw, Move, Pattern, Phrase, Series, World }
 import ./rulebook { Connection, ConnectionsPay, Value }
 
@@ -26,6 +26,20 @@ test "an element that doesn't count still stands between its neighbors" {
   result = score(beam_rules(dance: 0), perform("tuck flic+ {middle} layout"))
   expect result.verdicts[2] is not :counted
   expect result.connection_total == 0
+}
+
+test "choreography fits no step, and keeps its neighbors apart even if every row flows" {
+  var rules = with_pose(beam_rules())
+  rules.add_connection_rule(any_skills("pair", 2))
+  rules.add_connection_rule(any_skills("series", 3))
+  result = score(rules, perform("flic+ {each("pose+", "pose", "pose?+", "pose?")} layout"))
+  expect result.attempts.is_empty()
+  expect result.difficulty == 0.7
+}
+
+test "choreography around a connection doesn't break it, and inside doesn't use it up" {
+  result = score(with_pose(beam_rules()), perform("flic+ pose+ layout pose? flic+ layout+ pose?"))
+  expect result.attempts.map(attempt => (attempt.start, attempt.outcome)) == [(4, :earned)]
 }
 
 test "a repeat and a squeezed-out element complete a rule, which leaves the count alone" {
