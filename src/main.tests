@@ -476,3 +476,148 @@ test "a step with an unknown field is refused" with scenarios {
   message = `"connection_rules[0].steps[0]": line 17: the name at column 23 isn't allowed here`
   expect_result(beam_skills_with(fields), rows, refusal(1, "in the rules: {message}"))
 }
+
+const choreography = `"choreography": ["pose", "chassé"]`
+
+test "choreography has no line, and takes no place under a cap" with scenarios {
+  fields = """
+    {choreography},
+    "overall_cap": 3
+    """
+
+  rows = [
+    "pose,yes,no", "switch leap,yes,no", "chassé,no,no", "pose,yes,no", "back tuck,yes,no",
+    "split jump,yes,no", "pose,no,no", "double pike,yes,no", "pose,yes,no",
+  ]
+  stdout = """
+    #  Element      Group     Value  Result
+    1  switch leap  dance     0.300  counted
+    2  back tuck    acro      0.300  counted
+    3  split jump   dance     0.200  not counted: squeezed out by the overall cap
+    4  double pike  dismount  0.500  counted
+
+    Elements     1.100
+    Connections  0.000
+    Difficulty   1.100
+
+    """
+
+  expect_result(beam_skills_with(fields), rows, CommandResult { stdout })
+}
+
+test "both tables and every reason number the elements without choreography" with scenarios {
+  fields = """
+    {choreography},
+    "connections": [\{"skills": ["back handspring", "layout"], "bonus": 0.2}]
+    """
+
+  rows = [
+    "chassé,yes,yes",
+    "back handspring,yes,yes",
+    "layout,yes,no",
+    "pose,yes,no",
+    "switch leap,yes,no",
+    "pose,yes,no",
+    "back handspring,yes,no",
+    "layout,yes,no",
+    "chassé,yes,no",
+    "back handspring,yes,yes",
+    "layout,no,no",
+    "pose,yes,no",
+    "back handspring,yes,yes",
+    "layout,yes,no",
+  ]
+  stdout = """
+    #  Element          Group  Value  Result
+    1  back handspring  acro   0.200  counted
+    2  layout           acro   0.500  counted
+    3  switch leap      dance  0.300  counted
+    4  back handspring  acro   0.200  not counted: repeats element 1
+    5  layout           acro   0.500  not counted: repeats element 2
+    6  back handspring  acro   0.200  not counted: repeats element 1
+    7  layout           acro   0.500  not counted: not recognized
+    8  back handspring  acro   0.200  not counted: repeats element 1
+    9  layout           acro   0.500  not counted: repeats element 2
+
+      #  Connection                Bonus  Result
+    1-2  back handspring + layout  0.200  earned
+    4-5  back handspring + layout  0.200  not earned: pause after element 4
+    6-7  back handspring + layout  0.200  not earned: element 7 not recognized
+    8-9  back handspring + layout  0.200  not earned: already earned at 1-2
+
+    Elements     1.000
+    Connections  0.200
+    Difficulty   1.200
+
+    """
+
+  expect_result(beam_skills_with(fields), rows, CommandResult { stdout })
+}
+
+test "choreography doesn't fit even an empty step" with scenarios {
+  fields = """
+    {choreography},
+    "connection_rules": [\{"name": "any pair", "bonus": 0.1, "steps": [\{}, \{}]}]
+    """
+
+  rows = ["chassé,yes,yes", "switch leap,yes,yes", "split jump,yes,yes", "pose,yes,no"]
+  stdout = """
+    #  Element      Group  Value  Result
+    1  switch leap  dance  0.300  counted
+    2  split jump   dance  0.200  counted
+
+      #  Connection                           Bonus  Result
+    1-2  switch leap + split jump (any pair)  0.100  earned
+
+    Elements     0.500
+    Connections  0.100
+    Difficulty   0.600
+
+    """
+
+  expect_result(beam_skills_with(fields), rows, CommandResult { stdout })
+}
+
+test "a routine of only choreography has only its totals" with scenarios {
+  rows = ["pose,yes,yes", "chassé,no,no"]
+  stdout = """
+    Elements     0.000
+    Connections  0.000
+    Difficulty   0.000
+
+    """
+
+  expect_result(beam_skills_with(choreography), rows, CommandResult { stdout })
+}
+
+test "an unknown skill is given by its number, and a bad row by its real line" with scenarios {
+  rules = beam_skills_with(choreography)
+  with_tool(() => {
+    write_file("rules", rules)
+    rows = "pose,yes,no\nlayout,yes,no\nchassé,yes,no\nbody wave,yes,no\n"
+    expect run_command("rules", input: header + rows)
+      == refusal(1, `element 2, "body wave", isn't in the table of skills`)
+
+    expect run_command("rules", input: "{header}pose,yes,no\nlayout,yes,no\npose,,no\n")
+      == refusal(1, "in the routine: recognized: is empty, but must be true or false, on line 4")
+  })
+}
+
+test "choreography that's also a skill is refused" with scenarios {
+  rules = beam_skills_with(`"choreography": ["pose", "Split Jump"]`)
+  message = `"Split Jump" is listed both as a skill and as choreography`
+  expect_result(rules, ["layout,yes,no"], refusal(1, "in the rules: {message}"))
+}
+
+test "choreography that's listed twice is refused" with scenarios {
+  rules = beam_skills_with(`"choreography": ["body wave", "pose", "body wave"]`)
+  message = `the choreography "body wave" is listed twice`
+  expect_result(rules, ["layout,yes,no"], refusal(1, "in the rules: {message}"))
+}
+
+test "a connection that names choreography is refused" with scenarios {
+  connections = `"connections": [{"skills": ["chassé", "switch leap"], "bonus": 0.1}]`
+  rules = beam_skills_with("{choreography}, {connections}")
+  message = `a connection has "chassé", which isn't in the table of skills`
+  expect_result(rules, ["switch leap,yes,no"], refusal(1, "in the rules: {message}"))
+}

@@ -9,6 +9,7 @@ data Tables {
   skills: List<Skill>,
   connections: List<Connection> = [],
   connection_rules: List<ConnectionRule> = [],
+  choreography: List<Text> = [],
 }
 
 data Group { name: Text, cap: Cap }
@@ -25,6 +26,7 @@ pub fn parse(source: [u8]) -> Rulebook {
       and has_just_skills(result, tables.skills)
       and result.connections == tables.connections
       and result.connection_rules == tables.connection_rules
+      and has_just_choreography(result, tables.choreography)
   }
 
   // Strict, since a misspelled "cap" would otherwise mean that there's no limit.
@@ -54,6 +56,12 @@ pub fn parse(source: [u8]) -> Rulebook {
     rules.add_connection_rule(rule)
   }
 
+  for at, name in tables.choreography {
+    invariant has_just_choreography(rules, tables.choreography[..at])
+
+    rules.add_choreography(name)
+  }
+
   rules
 }
 
@@ -66,4 +74,8 @@ spec fn has_just_groups(rules: Rulebook, groups: [Group]) -> Bool {
 spec fn has_just_skills(rules: Rulebook, skills: [Skill]) -> Bool {
   (every skill in skills { rules.skills.get(skill.name) == skill })
     and every _, skill in rules.skills { skills.has(skill) }
+}
+
+spec fn has_just_choreography(rules: Rulebook, names: [Text]) -> Bool {
+  every name: Text { rules.choreography.has(name) == names.has(name) }
 }

@@ -124,3 +124,17 @@ test "a bad field of a connection rule is refused, by its path" {
   expect rule_complaint(`"any_order"`, `"anyorder"`)
     == `"connection_rules[0]": line 5: anyorder isn't allowed here. Did you mean any_order?`
 }
+
+fn choreography_complaint(list: Str) -> Text {
+  complaint(`"groups":`, "\"choreography\": {list}, \"groups\":")
+}
+
+test "mistaken choreography is refused, by its name" {
+  expect choreography_complaint(each(`[]`, `["pose", "chassé"]`)) == "accepted"
+  expect choreography_complaint(`["pose", " "]`) == "a name in the list of choreography is blank"
+  expect choreography_complaint(`["pose "]`)
+    == `the choreography "pose " begins or ends with a space`
+  expect choreography_complaint(`["pose", "Pose"]`) == `the choreography "Pose" is listed twice`
+  expect choreography_complaint(`["Layout"]`)
+    == `"Layout" is listed both as a skill and as choreography`
+}
