@@ -104,22 +104,22 @@ fn rule_json(rule: ConnectionRule) -> Text {
 
 fn rules_json(world: World) -> Text {
   groups = List.filled_by(4, id => "\{\"name\": \"g{id}\"{cap_field("cap", world.group_caps[id])}}")
-  skills = List.filled_by(
-    6,
-    id => "\{\"name\": \"{id}\", \"value\": 0.{world.tenths[id]}, \"group\": \"g{world.group_of[id]}\"}",
+  skills = world.skill_ids().map(
+    id => "\{\"name\": \"{id}\", \"value\": 0.{world.tenths[id]}, \"group\": \"g{world.group_of[id]}\"}"
   )
   connections = world.listed_series().map(series => {
     names = series.skills().map(id => "\"{id}\"").join(", ")
     "\{\"skills\": [{names}], \"bonus\": 0.{series.tenths}}"
   })
 
+  listed = world.choreography.map(id => ", \"choreography\": [\"{id}\"]") else ""
   """
     \{
       "groups": [{groups.join(", ")}],
       "skills": [{skills.join(", ")}],
       "connections": [{connections.join(", ")}],
       "connection_rules": [{world.connection_rules().map(rule_json).join(", ")}],
-      "connections_pay": "{world.pay.name}"{cap_field("overall_cap", world.overall)}
+      "connections_pay": "{world.pay.name}"{cap_field("overall_cap", world.overall)}{listed}
     }
     """
 }
@@ -128,22 +128,39 @@ fn routine_csv(moves: [Move]) -> Text {
   header + moves.map(move => "{move.skill},{move.flaw.is_recognized},{move.flaw.flows}\n").join("")
 }
 
+fn number(sheet: [Size], position: Size) -> Int {
+  1 + (sheet.find(position) else panic("choreography has no number"))
+}
+
+fn span(sheet: [Size], start: Size, size: Size) -> Text {
+  "{number(sheet, start)}-{number(sheet, start) + size - 1}"
+}
+
 // The report on the model's score, with one space between words.
 fn expected_lines(world: World, moves: [Move]) -> List<Text> {
   score = world.score(moves)
-  var lines: List<Text> = ["# Element Group Value Result"]
+
+  // The judges' sheet has the position of each element, and a number is a place on that sheet.
+  var sheet = List<Size>()
   for at, move in moves {
+    if world.choreography != move.skill { sheet.push(at) }
+  }
+
+  var lines = List<Text>()
+  if not sheet.is_empty() { lines.push("# Element Group Value Result") }
+  for at in sheet {
+    move = moves[at]
     group = "g{world.group_of[move.skill]}"
     reason = match score.verdicts[at] {
       :counted => "counted"
       :unrecognized => "not counted: not recognized"
-      :repeat(first) => "not counted: repeats element {first + 1}"
+      :repeat(first) => "not counted: repeats element {number(sheet, first)}"
       :group_full => "not counted: squeezed out by the {group} group's cap"
       :routine_full => "not counted: squeezed out by the overall cap"
-      :choreography => continue
+      :choreography => panic("it isn't on the sheet")
     }
 
-    lines.push("{at + 1} {move.skill} {group} 0.{world.tenths[move.skill]}00 {reason}")
+    lines.push("{number(sheet, at)} {move.skill} {group} 0.{world.tenths[move.skill]}00 {reason}")
   }
 
   if not score.attempts.is_empty() { lines.append(["", "# Connection Bonus Result"]) }
@@ -151,17 +168,17 @@ fn expected_lines(world: World, moves: [Move]) -> List<Text> {
     skills = attempt.connection.skills
     reason = match attempt.outcome {
       :earned => "earned"
-      :repeat(first) => "not earned: already earned at {first + 1}-{first + skills.size}"
-      :broken(:pause(at)) => "not earned: pause after element {at + 1}"
-      :broken(:unrecognized(at)) => "not earned: element {at + 1} not recognized"
+      :repeat(first) => "not earned: already earned at {span(sheet, first, skills.size)}"
+      :broken(:pause(at)) => "not earned: pause after element {number(sheet, at)}"
+      :broken(:unrecognized(at)) => "not earned: element {number(sheet, at)} not recognized"
     }
 
-    span = "{attempt.start + 1}-{attempt.start + skills.size}"
+    numbers = span(sheet, attempt.start, skills.size)
     rule = if attempt.rule is some(name) { " ({name})" } else { "" }
-    lines.push("{span} {skills.join(" + ")}{rule} {attempt.connection.bonus} {reason}")
+    lines.push("{numbers} {skills.join(" + ")}{rule} {attempt.connection.bonus} {reason}")
   }
 
-  lines.push("")
+  if not sheet.is_empty() { lines.push("") }
   lines.push("Elements {score.element_total}")
   lines.push("Connections {score.connection_total}")
   lines.push("Difficulty {score.difficulty}")

@@ -35,7 +35,7 @@ pub type Want =
 
 pub data Pattern { first: Want, second: Want, third: Want?, tenths: Few, any_order: Bool }
 
-// Six skills in four groups.
+// Six skills in four groups. One of the six names may be listed as choreography instead.
 pub data World {
   tenths: [Few; 6],
   group_of: [Few; 6],
@@ -43,7 +43,17 @@ pub data World {
   group_caps: [Few?; 4],
   series: [Series; 4],
   patterns: [Pattern?; 4] = [none; 4],
+  choreography: SkillId? = none,
   pay: ConnectionsPay,
+}
+
+pub fn World.skill_ids(self) -> List<SkillId> {
+  var ids = List<SkillId>()
+  for id in 0..6 {
+    if @choreography != id { ids.push(id) }
+  }
+
+  ids
 }
 
 pub fn routine(moves: [Move]) -> List<Element> {
@@ -84,12 +94,13 @@ pub fn Want.step(self) -> Step {
   }
 }
 
-// Each rule is named for its place among the patterns.
+// Each rule is named for its place among the patterns. One that names choreography is left out.
 pub fn World.connection_rules(self) -> List<ConnectionRule> {
   var rules = List<ConnectionRule>()
   for at, slot in @patterns {
     pattern = slot else continue
     steps = pattern.wants().map(want => want.step())
+    if @choreography is some(id) and steps.any(step => step.skill == "{id}") { continue }
     rules.push(ConnectionRule {
       name: "r{at}",
       bonus: points(pattern.tenths),
@@ -102,7 +113,11 @@ pub fn World.connection_rules(self) -> List<ConnectionRule> {
 }
 
 // Random moves seldom make a connection, so these are built from a world's own series.
-pub type Phrase = single(Move) | series(index: Few, flaws: [Flaw; 3])
+pub type Phrase =
+  | single(Move)
+  | series(index: Few, flaws: [Flaw; 3])
+  // A clean series, with any choreography that the world has after its first skill.
+  | interrupted(index: Few, flaw: Flaw)
 
 // At most nine moves, since the model tries every subset of them.
 pub fn World.moves(self, phrases: [Phrase]) -> List<Move> {
@@ -113,6 +128,10 @@ pub fn World.moves(self, phrases: [Phrase]) -> List<Move> {
       :series(index, flaws) => for i, skill in @series[index].skills() {
         moves.push(Move { skill, flaw: flaws[i] })
       }
+      :interrupted(index, flaw) => for i, skill in @series[index].skills() {
+        moves.push(Move { skill, flaw: :clean })
+        if i == 0 and @choreography is some(id) { moves.push(Move { skill: id, flaw }) }
+      }
     }
   }
 
@@ -120,10 +139,11 @@ pub fn World.moves(self, phrases: [Phrase]) -> List<Move> {
   moves
 }
 
-// The series without those that an earlier one already lists.
+// The series without those that an earlier one already lists, or that name choreography.
 pub fn World.listed_series(self) -> List<Series> {
   var listed = List<Series>()
   for series in @series {
+    if @choreography is some(id) and series.skills().has(id) { continue }
     if listed.all(other => other.skills() != series.skills()) { listed.push(series) }
   }
 
@@ -137,14 +157,15 @@ fn World.skill(self, id: SkillId) -> Skill {
 pub fn World.rulebook(self) -> Rulebook {
   var rules = Rulebook(@overall, @pay)
   for group, cap in @group_caps { rules.add_group("g{group}", cap) }
-  for id in 0..6 { rules.add_skill(@skill(id)) }
+  for id in @skill_ids() { rules.add_skill(@skill(id)) }
+  if @choreography is some(id) { rules.add_choreography("{id}") }
   for series in @listed_series() { rules.add_connection(series.connection()) }
   for rule in @connection_rules() { rules.add_connection_rule(rule) }
   rules
 }
 
 fn World.is_fair(self, picked: [Move]) -> Bool {
-  if picked.any(move => not move.flaw.is_recognized) { return false }
+  if picked.any(move => not move.flaw.is_recognized or @choreography == move.skill) { return false }
   if Set.of(picked.map(move => move.skill)).size < picked.size { return false }
   if @overall is some(cap) and picked.size > cap { return false }
   every group, cap in @group_caps {
@@ -185,6 +206,8 @@ fn World.judge(self, moves: [Move]) -> (List<Verdict>, List<Skill>) {
     verdicts.push(
       if best.has(at) {
         :counted
+      } else if @choreography == move.skill {
+        :choreography
       } else if not move.flaw.is_recognized {
         :unrecognized
       } else if earlier is some(first) {
@@ -225,6 +248,7 @@ fn World.can_give(self, ids: [SkillId], wants: [Want], any_order: Bool) -> Bool 
 // The place and the bonus of the pattern that these skills get, found from the largest bonus down.
 fn World.pattern_for(self, ids: [SkillId]) -> (Size, Few)? {
   if @series.any(series => series.skills() == ids) { return none }
+  if ids.any(id => @choreography == id) { return none }
   for tenths in reverse 0..4 {
     for at, slot in @patterns {
       pattern = slot else continue
@@ -237,11 +261,12 @@ fn World.pattern_for(self, ids: [SkillId]) -> (Size, Few)? {
   none
 }
 
-// Writes the routine as text, with a bar at each break, and looks for each series in that. Then it
-// tries the patterns on each part that has no bar.
+// Writes the routine as text, with a bar for each break or choreography, and looks for each series
+// in that. Then it tries the patterns on each part that has no bar.
 fn World.bonus_tenths(self, moves: [Move]) -> Int {
   written = moves
     .map(move => match move.flaw {
+      _ if @choreography == move.skill => "|"
       :clean | :also_clean => "{move.skill}"
       :paused => "{move.skill}|"
       :unrecognized | :unrecognized_and_paused => "|"
