@@ -24,3 +24,27 @@ test "a caller adds a rule, and sees which stretch got it" {
   expect attempt.rule == "C+C"
   expect attempt.connection == Connection { skills: ["tuck", "tuck"], bonus: 0.1 }
 }
+
+test "a caller lists choreography, and gets the same score and report as from a file" {
+  var rules = Rulebook(overall_cap: 1)
+  rules.add_group("dance", cap: none)
+  rules.add_choreography("pose")
+  rules.add_skill(Skill { name: "leap", value: 0.3, group: "dance" })
+  from_file = parse_rulebook("""
+    \{
+      "overall_cap": 1,
+      "groups": [\{"name": "dance"}],
+      "skills": [\{"name": "leap", "value": 0.3, "group": "dance"}],
+      "choreography": ["pose"]
+    }
+    """)
+
+  performed = [Element { skill: "pose" }, Element { skill: "leap" }, Element { skill: "leap" }]
+  scored = score(rules, performed)
+  expect scored == score(from_file, performed)
+  expect scored.verdicts == [:choreography, :counted, :repeat(1)]
+
+  printed = render(rules, performed, scored)
+  expect printed == render(from_file, performed, scored)
+  expect printed.contains("2  leap     dance  0.300  not counted: repeats element 1\n")
+}

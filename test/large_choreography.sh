@@ -1,0 +1,32 @@
+#!/bin/sh
+# Scores 100,000 elements among 50,000 rows of choreography, which have 10,000 different names.
+set -eu
+
+awk 'BEGIN {
+  printf "{\"groups\": [{\"name\": \"acro\"}], \"skills\": ["
+  printf "{\"name\": \"flic\", \"value\": 0.2, \"group\": \"acro\"},"
+  printf "{\"name\": \"layout\", \"value\": 0.5, \"group\": \"acro\"}],"
+  printf "\"connections_pay\": \"every_time\", \"connection_rules\": ["
+  printf "{\"name\": \"pair\", \"bonus\": 0.001, \"steps\": [{}, {}]}], \"choreography\": ["
+  for (i = 0; i < 10000; i++) printf "%s\"pose %d\"", i ? "," : "", i
+  print "]}"
+}' > rules.json
+
+awk 'BEGIN {
+  print "skill,recognized,flows_into_next"
+  for (i = 0; i < 50000; i++) print "pose " i % 10000 ",yes,yes\nflic,yes,yes\nlayout,yes,yes"
+}' > routine.csv
+
+"$PROGRAM" rules.json routine.csv > out
+
+# Every row flows, but a pose keeps each layout apart from the next flic.
+cat > expected <<'END'
+99999-100000  flic + layout (pair)  0.001  earned
+
+Elements      0.700
+Connections  50.000
+Difficulty   50.700
+END
+tail -n 5 out | diff expected -
+test "$(grep -c 'repeats element 2$' out)" = 49999
+test "$(grep -c pose out)" = 0
