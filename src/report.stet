@@ -18,7 +18,8 @@ pub fn render(rules: Rulebook, routine: [Element], score: Score) -> Text {
   numbers = element_numbers(score.verdicts)
   var sections = List<Text>()
   if score.verdicts.any(verdict => verdict is not :choreography) {
-    sections.push(element_table(rules, routine, score, numbers))
+    rows = element_rows(rules, routine, score, numbers)
+    sections.push(unicode.format_table(rows, [:right, :left, :left, :right]))
   }
 
   if not score.attempts.is_empty() { sections.push(connection_table(score, numbers)) }
@@ -26,9 +27,16 @@ pub fn render(rules: Rulebook, routine: [Element], score: Score) -> Text {
   sections.join("\n")
 }
 
+spec fn elements_in(verdicts: [Verdict]) -> Int {
+  verdicts.count(verdict => verdict is not :choreography)
+}
+
 // For each position, how many elements there are up to and including it. That's an element's
 // number.
 fn element_numbers(verdicts: [Verdict]) -> List<Size> {
+  claim result.size == verdicts.size
+  claim every position, number in result { number == elements_in(verdicts[..position + 1]) }
+
   var numbers = List<Size>(), elements_so_far = 0
   for verdict in verdicts {
     if verdict is not :choreography { elements_so_far += 1 }
@@ -38,9 +46,31 @@ fn element_numbers(verdicts: [Verdict]) -> List<Size> {
   numbers
 }
 
-fn element_table(rules: Rulebook, routine: [Element], score: Score, numbers: [Size]) -> Text {
+fn element_rows(
+  rules: Rulebook,
+  routine: [Element],
+  score: Score,
+  numbers: [Size],
+) -> List<List<Text>> {
+  proved require score.verdicts.size == routine.size and numbers.size == routine.size
+  proved require every position, number in numbers {
+    number == elements_in(score.verdicts[..position + 1])
+  }
+
+  // Below the heading there's a row for each element and no other, and its number leads to it.
+  claim result.size == 1 + elements_in(score.verdicts)
+  claim every position, element in routine {
+    score.verdicts[position] is :choreography or is_row_for(result, numbers[position], element)
+  }
+
   var rows: List<List<Text>> = [["#", "Element", "Group", "Value", "Result"]]
   for position, element in routine {
+    invariant rows.size == 1 + elements_in(score.verdicts[..position])
+    invariant every earlier in 0..position {
+      score.verdicts[earlier] is :choreography
+        or is_row_for(rows, numbers[earlier], routine[earlier])
+    }
+
     // An unrecognized element needn't be in the table.
     (group, value): (Text, Text) = match rules.skills.get(element.skill) {
       some(skill) => (skill.group, "{skill.value}")
@@ -51,7 +81,15 @@ fn element_table(rules: Rulebook, routine: [Element], score: Score, numbers: [Si
     rows.push(["{numbers[position]}", element.skill, group, value, result])
   }
 
-  unicode.format_table(rows, [:right, :left, :left, :right])
+  rows
+}
+
+// That many rows below the heading, the table has this number and this element's name.
+spec fn is_row_for(rows: [List<Text>], number: Size, element: Element) -> Bool {
+  1 <= number < rows.size
+    and rows[number].size >= 2
+    and rows[number][0] == "{number}"
+    and rows[number][1] == element.skill
 }
 
 // Choreography has no line, and so no text.
@@ -70,8 +108,9 @@ fn verdict_text(verdict: Verdict, group: Str, numbers: [Size]) -> Text? {
 claim every group: Text {
   every numbers: List<Size> {
     every other: Verdict {
-      if verdict_text(other, group, numbers) returns text {
-        other is :group_full or text != verdict_text(:group_full, group, numbers)
+      if verdict_text(other, group, numbers) returns text
+          and verdict_text(:group_full, group, numbers) returns cap_text {
+        other is :group_full or text != cap_text
       }
     }
   }

@@ -47,6 +47,22 @@ pub fn score(rules: Rulebook, routine: [Element]) -> Score {
     }
   }
 
+  // Just the rows that are listed as choreography get that verdict, and none is counted.
+  claim if succeeds {
+    (every position, row in routine {
+      (result.verdicts[position] is :choreography) == rules.choreography.has(row.skill)
+    }) and every skill in result.counted { not rules.choreography.has(skill.name) }
+  }
+
+  // No attempt takes in choreography, or runs across it.
+  claim if succeeds {
+    every attempt in result.attempts {
+      every i in 0..attempt.connection.skills.size {
+        not rules.choreography.has(routine[attempt.start + i].skill)
+      }
+    }
+  }
+
   // Of two skills with the same value, the one that was recognized first counts.
   claim if succeeds { ties_go_to_first(rules, routine, result.counted) }
 
@@ -130,13 +146,23 @@ pub fn score(rules: Rulebook, routine: [Element]) -> Score {
   }
 }
 
-// Only the caps and the skills decide which elements count, so no connection or rule can change
-// that.
+// Only the caps, the skills and the choreography decide the verdicts, so no connection or rule can
+// change which elements count.
 pub proof fn bonuses_never_change_the_count(rules: Rulebook, other: Rulebook, routine: [Element]) {
   require rules.overall_cap == other.overall_cap
   require identical(rules.group_caps, other.group_caps) and identical(rules.skills, other.skills)
+  require identical(rules.choreography, other.choreography)
   claim if score(rules, routine) returns a and score(other, routine) returns b {
     a.verdicts == b.verdicts and a.counted == b.counted and a.element_total == b.element_total
+  }
+}
+
+// Choreography earns no value and takes no place: without its rows, the elements are worth the
+// same.
+pub proof fn choreography_never_changes_the_worth(rules: Rulebook, routine: [Element]) {
+  spec without = routine.filter(row => not rules.choreography.has(row.skill))
+  claim if score(rules, routine) returns a and score(rules, without) returns b {
+    a.element_total == b.element_total
   }
 }
 
