@@ -167,7 +167,28 @@ pub fn credit(rules: Rulebook, routine: [Element]) -> Credit {
     offered.push(skill)
   }
 
+  // Choreography is never a skill, so skipping it passed over no performance of one.
+  prove every position, element in routine {
+    if element.is_recognized and rules.skills.has(element.skill) {
+      first_positions.has(element.skill) and first_positions[element.skill] <= position
+    }
+  }
+
   chosen = Selection.best(rules, offered)
+
+  // Skills were offered in the order that they were first recognized, which settles the ties.
+  prove every j, later in offered {
+    every i in 0..j { first_positions[offered[i].name] < first_positions[later.name] }
+  }
+
+  prove every skill in offered {
+    every rival in chosen.skills {
+      if not chosen.skills.has(skill) and stands_in_way(rules, chosen.skills, rival, skill) {
+        rival.value > skill.value or first_positions[rival.name] < first_positions[skill.name]
+      }
+    }
+  }
+
   prove every other: List<Skill> {
     if could_count(rules, routine, other) { worth(other) <= worth(chosen.skills) }
   } by {
