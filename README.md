@@ -43,6 +43,7 @@ more, with up to three decimal places.
 | `overall_cap` | How many elements count in all | no limit |
 | `connections` | Each has two or more `skills`, in order, and a `bonus` | none |
 | `connection_rules` | Each has a `name`, a `bonus` and two or more `steps`, and may have `any_order` | none |
+| `choreography` | The names of a routine's rows that aren't elements, such as `"pose"` | none |
 | `connections_pay` | Whether an identical connection pays `"once"` or `"every_time"` | `"once"` |
 
 **A connection rule** pays by group and value, so that the pairs needn't be listed by name:
@@ -59,6 +60,11 @@ list those skills in `connections`, and that entry alone applies.
 **The routine** is CSV, as in [examples/routine.csv](examples/routine.csv), with a row for each
 element in the order performed. `skill` is spelled exactly as in the rules. `recognized` and
 `flows_into_next` are each yes or no.
+
+**Choreography** may have rows in the routine too, spelled exactly as in the list, and marked as any
+row is. It earns nothing, and has no line in the report and no number. It still stands between its
+neighbors, so the skills on either side of it don't connect, and the report lists no connection
+there.
 
 Of two skills with the same value, the one that was recognized first counts. [NOTES.md](NOTES.md)
 has the finer points.
@@ -89,6 +95,11 @@ test "a squeezed-out element still completes a connection" {
 [routine_credit.tests](routine_credit.tests). In `scored.attempts`, each attempt's `rule` is the
 name of the rule that its stretch got, or none for a connection that's listed by name.
 
+`rules.add_choreography("pose")` lists choreography. Leave its rows in the routine, where each gets
+the verdict `:choreography`. Every position in a score is an index into the list that you passed,
+with those rows included. `render` and `UnknownSkill`'s `number` give the coach's numbers, which
+leave them out.
+
 `parse_rulebook` and `parse_routine` read the two files, and `render` lays a score out as the
 command does. [routine_credit.stet](routine_credit.stet) lists all that you can import.
 
@@ -100,8 +111,11 @@ Proved of scoring, for every rulebook and routine:
   performance. An element is only squeezed out by a cap that's filled with skills that are worth
   more, or are worth the same and were recognized earlier. If both caps are full, the group's is
   named.
-- Rulebooks with the same caps and skills count the same elements, whatever their connections and
-  connection rules.
+- Rulebooks with the same caps, skills and choreography count the same elements, whatever their
+  connections and connection rules.
+- Just the rows that are listed as choreography get that verdict, however they're marked. None is
+  counted, the elements are worth the same without them, and no attempt takes one in or runs across
+  one.
 - A stretch gets the largest rule that it fits, and the first listed on a tie. It gets none if its
   skills are listed as a connection, or one isn't in the table. It fits an any-order rule just when
   some order of its skills fits the steps.
@@ -114,37 +128,44 @@ Proved of scoring, for every rulebook and routine:
   one names its first break. Which elements count has no bearing on any of that.
 - Under `once`, no two bonuses are paid for the same skills in the same order.
 - The difficulty is exactly the counted values plus the earned bonuses.
-- A routine is only refused for a recognized skill that isn't in the table, of which the first is
-  named, or for a score that's too large to hold (over 9 million billion). Unless memory runs out,
-  every call ends in a score or one of those refusals.
+- A routine is only refused for a recognized name that's neither a skill nor choreography, or for a
+  score that's too large to hold (over 9 million billion). The first such name is given, with its
+  number among the elements. Unless memory runs out, every call ends in a score or one of those
+  refusals.
 
 Proved of the rulebook:
 - Each skill's group is listed, and each connection has two or more listed skills. No connection is
-  there twice, each connection rule has two or more steps, and no skill, group or rule is there
-  under two spellings of one name. Which spellings are one name is only tested.
-- Adding a group, a skill, a connection or a connection rule stores just what was given, and leaves
-  the rest alone. It's refused just for the mistakes in the tables that NOTES.md lists, and then
-  changes nothing.
-- A rulebook from a file has exactly the caps, skills, connections, connection rules and
-  `connections_pay` that the JSON decoder read.
+  there twice, each connection rule has two or more steps, and no skill, group, rule or
+  choreography is there under two spellings of one name. No name is both a skill's and
+  choreography's, in any spelling. Which spellings are one name is only tested.
+- Adding a group, a skill, a connection, a connection rule or choreography stores just what was
+  given, and leaves the rest alone. It's refused just for the mistakes in the tables that NOTES.md
+  lists, and then changes nothing.
+- A rulebook from a file has exactly the caps, skills, connections, connection rules, choreography
+  and `connections_pay` that the JSON decoder read.
 
-Proved of the report: whatever a group is named, the words for its cap differ from those for any
-other reason.
+Proved of the report:
+- The rows that are made for the table of elements are one for each element, and none for
+  choreography. They're numbered from 1 in order, and each has its own element's name.
+- Whatever a group is named, the words for its cap differ from those for any other reason.
 
 Otherwise the proofs start from what the decoders read, and stop at the `Score`. These are only
 tested:
 - Decoding the JSON, that a valid file is accepted, and all of reading the CSV.
 - Which names count as blank or padded, and which mistake a refused rulebook's message names.
 - That an any-order rule of twenty steps is answered at once.
+- That the reasons and the table of connections use those same numbers.
+- That a report without choreography is as it was before.
 - The rest of the printed report, the messages and the exit codes.
 - That the command, and the one-line functions in routine_credit.stet, pass on what they're given.
 
 A slow model in src/model.tests tries every subset of the elements, and every order of a stretch.
-The tests compare whole scores with it, on generated tables of four groups and up to four connection
-rules, and on every short routine of two skills. They also give generated files to the command and
-compare each line of its report, and run 100,000 elements through the built command, with and
-without connection rules.
+The tests compare whole scores with it, on generated tables of four groups, up to four connection
+rules and up to one name of choreography, and on every short routine of two skills. They also give
+generated files to the command and compare each line of its report, and run 100,000 elements through
+the built command, with and without connection rules and choreography.
 
 Checked at run time: `Rulebook.group_cap` panics for a group that isn't listed. `render` panics
-unless the score has a verdict for each element, and the rulebook has each recognized skill. Beyond
-that, it trusts its caller to pass the same rulebook and routine that were scored.
+unless the score has a verdict for each row, and the rulebook has each recognized name as a skill or
+as choreography. Beyond that, it trusts its caller to pass the same rulebook and routine that were
+scored.
