@@ -178,7 +178,9 @@ pub fn credit(rules: Rulebook, routine: [Element]) -> Credit {
 
   // Skills were offered in the order that they were first recognized, which settles the ties.
   prove every j, later in offered {
-    every i in 0..j { first_positions[offered[i].name] < first_positions[later.name] }
+    every i in 0..j {
+      first_positions[offered[i].name] < first_positions[later.name]
+    }
   }
 
   prove every skill in offered {
