@@ -104,58 +104,66 @@ leave them out.
 command does. [routine_credit.stet](routine_credit.stet) lists all that you can import.
 
 ## What's proved, and what's tested
-Proved of scoring, for every rulebook and routine:
+The proofs cover the score that's worked out from a rulebook and a list of elements. Reading your
+files is only tested, and so is most of the printed report, including its totals. So the rules below
+hold for the rows that were read. A blank row is skipped, and stray quotes can hide a row that lacks
+a mark, so the skills on either side may connect. [REVIEWS.md](REVIEWS.md) has an example.
+
+Proved of the elements, for every rulebook and routine:
 - Only recognized skills count, none counts twice, and no cap is exceeded.
 - No other choice of elements within the caps is worth more.
-- Each element has a verdict, and it's true. A repeat names the skill's first recognized
-  performance. An element is only squeezed out by a cap that's filled with skills that are worth
-  more, or are worth the same and were recognized earlier. If both caps are full, the group's is
-  named.
-- Rulebooks with the same caps, skills and choreography count the same elements, whatever their
-  connections and connection rules.
-- Just the rows that are listed as choreography get that verdict, however they're marked. None is
-  counted, the elements are worth the same without them, and no attempt takes one in or runs across
-  one.
-- A stretch gets the largest rule that it fits, and the first listed on a tie. It gets none if its
-  skills are listed as a connection, or one isn't in the table. It fits an any-order rule just when
-  some order of its skills fits the steps.
-- The list of attempts has each place where the skills of a listed connection come one after
-  another, each stretch that gets a rule, with that rule's name and bonus, and nothing else. No
-  stretch is there twice, so none earns two bonuses. They're in the order that they start, with
-  listed connections first, in the rulebook's order, and then the others, shortest first.
-- An attempt earns its bonus just when its skills were recognized and performed back to back with no
-  pause and, under `once`, it's the first that was. A later one names that first one, and a broken
-  one names its first break. Which elements count has no bearing on any of that.
-- Under `once`, no two bonuses are paid for the same skills in the same order.
+- Each element gets a true reason for counting or not. A repeat points to the skill's first
+  recognized performance.
+- An element is only squeezed out by a cap that's filled with skills that are worth more, or are
+  worth the same and were recognized earlier. If both caps are full, the group's is named.
+- Changing the connections or the connection rules never changes which elements count.
+- A row is choreography exactly when its name is in that list, however it's marked. It never counts,
+  and the elements' total is the same without it.
+
+Proved of connections, where a stretch is any run of consecutive rows:
+- A stretch whose skills are listed in `connections` gets that entry's bonus alone. Any other gets
+  the largest rule that it fits, and the first listed on a tie.
+- A stretch fits an any-order rule exactly when some order of its skills fits the steps. It fits no
+  rule if one of its names isn't in the table.
+- The score lists each stretch that gets a connection or a rule, and no other. Each is there once,
+  so none earns two bonuses. They're in the order that NOTES.md gives.
+- Such a stretch earns its bonus if its skills were all recognized, with no pause between them,
+  whether or not they count. Otherwise it earns nothing, and its first break is named.
+- Under `once`, the same skills in the same order pay only at their first unbroken performance.
+  Later unbroken ones point to it.
+- No connection includes choreography, or runs across it.
+
+Proved of the whole score:
 - The difficulty is exactly the counted values plus the earned bonuses.
-- A routine is only refused for a recognized name that's neither a skill nor choreography, or for a
-  score that's too large to hold (over 9 million billion). The first such name is given, with its
-  number among the elements. Unless memory runs out, every call ends in a score or one of those
-  refusals.
+- Unless memory runs out, scoring always ends in a score or one of two refusals. One is for a
+  recognized name that's neither a skill nor choreography, and gives the first such name and its
+  element number. The other is for a score that's too large to hold (over 9 million billion).
 
 Proved of the rulebook:
-- Each skill's group is listed, and each connection has two or more listed skills. No connection is
-  there twice, each connection rule has two or more steps, and no skill, group, rule or
-  choreography is there under two spellings of one name. No name is both a skill's and
-  choreography's, in any spelling. Which spellings are one name is only tested.
+- Each skill's group is listed. Each connection has two or more listed skills, and each connection
+  rule has two or more steps. No connection is there twice.
+- No two skills have the same name, and nor do two groups, two rules or two entries of choreography.
+  No name is both a skill's and choreography's. Which spellings count as the same name is only
+  tested, and REVIEWS.md has some that slip through.
 - Adding a group, a skill, a connection, a connection rule or choreography stores just what was
   given, and leaves the rest alone. It's refused just for the mistakes in the tables that NOTES.md
   lists, and then changes nothing.
-- A rulebook from a file has exactly the caps, skills, connections, connection rules, choreography
-  and `connections_pay` that the JSON decoder read.
+- Once a rules file's JSON is decoded, all of its tables and settings reach the rulebook unchanged,
+  and nothing is added.
 
-Proved of the report:
-- The rows that are made for the table of elements are one for each element, and none for
-  choreography. They're numbered from 1 in order, and each has its own element's name.
-- Whatever a group is named, the words for its cap differ from those for any other reason.
+Proved of the report, before it's laid out as text:
+- The table of elements has one row for each element, and none for choreography. The rows are
+  numbered from 1 in order, and each has its own element's name.
+- Whatever a group is named, the words for its cap differ from those for the overall cap, and for
+  every other kind of reason.
 
-Otherwise the proofs start from what the decoders read, and stop at the `Score`. These are only
-tested:
-- Decoding the JSON, that a valid file is accepted, and all of reading the CSV.
-- Which names count as blank or padded, and which mistake a refused rulebook's message names.
+Only tested:
+- Decoding the JSON, that a valid rules file is accepted, and all of reading the CSV.
+- Which names count as blank or as having a space at one end, and which mistake is named when the
+  rules are refused.
 - That an any-order rule of twenty steps is answered at once.
-- That the reasons and the table of connections use those same numbers.
-- That a report without choreography is as it was before.
+- That the element numbers in the reasons and in the table of connections point to the right rows.
+- That a report without choreography is the same as before choreography was supported.
 - The rest of the printed report, the messages and the exit codes.
 - That the command, and the one-line functions in routine_credit.stet, pass on what they're given.
 
