@@ -638,3 +638,24 @@ test "a connection that names choreography is refused" with scenarios {
   message = `a connection has "chassé", which isn't in the table of skills`
   expect_result(rules, ["switch leap,yes,no"], refusal(1, "in the rules: {message}"))
 }
+
+const noted_header = "skill,recognized,flows_into_next,notes\n"
+const handspring_layout = `"connections": [{"skills": ["back handspring", "layout"], "bonus": 0.2}]`
+
+fn expect_row_in_cell(rows: Str) {
+  message = "the row that starts on line 2 has a cell with a line break and two or more commas"
+  advice = "remove a stray quote, or put the note on one line"
+  with_tool(() => {
+    write_file("rules", beam_skills_with(handspring_layout))
+    expect run_command("rules", input: noted_header + rows)
+      == refusal(1, "in the routine: {message} ({advice})")
+  })
+}
+
+test "ditto marks around a row that lacks a mark are refused" with scenarios {
+  expect_row_in_cell("back handspring,yes,yes,\"\nback tuck,yes,,\"\nlayout,yes,no,\n")
+}
+
+test "a note of two lines and two commas is refused, with advice that works" with scenarios {
+  expect_row_in_cell("layout,yes,no,\"wobbles, 1\nfalls, 0\"\n")
+}
