@@ -137,6 +137,63 @@ test "however a sheet is typed, each row is read, unless a stray quote gets it r
   })
 }
 
+// A row with a cell for each column. Each digit of the code, in base 3, makes one of them filled,
+// empty or a ditto mark.
+fn spotty_row(filled: [Text], code: Int) -> List<Text> {
+  List.filled_by(filled.size, at => match code / 3.pow(at) % 3 {
+    0 => copy filled[at]
+    1 => ""
+    else => "\""
+  })
+}
+
+test "stray quotes never hide a row, whichever of its cells are empty" {
+  var headings: List<Text> = ["skill", "recognized", "flows_into_next"]
+  var filled: List<Text> = ["flic", "yes", "no"]
+  note_column = each(0..=3)
+  headings.insert(note_column, "note")
+  filled.insert(note_column, "low")
+
+  for first in 0..81 {
+    for second in 0..81 {
+      rows = [spotty_row(filled, first), spotty_row(filled, second), filled]
+      elements = parse(
+        "{headings.join(",")}\n{rows.map(row => row.join(",")).join("\n")}\n"
+      ) catch _ {
+        continue
+      }
+
+      expect elements.size == rows.count(row => row.any(cell => filled.has(cell)))
+    }
+  }
+}
+
+table Piece | typed: Str | breaks_line: Bool {
+  word      | "low"      | false
+  mark      | "yes"      | false
+  space     | " "        | false
+  quote     | "\"\""     | false
+  comma     | ","        | false
+  lf        | "\n"       | true
+  crlf      | "\r\n"     | true
+  cr        | "\r"       | true
+}
+
+test "a quoted note is refused just if it has a line break and two commas, by its row's first line" (
+  pieces: List<Piece>,
+) {
+  note = pieces.map(piece => piece.typed).join("")
+
+  // The note's row starts on line 5, and the note itself on line 6.
+  typed = "before,skill,recognized,flows_into_next,after\n\n\"a\nb\",flic,yes,yes,\n"
+    + "\"c\nd\",layout,yes,no,\"{note}\"\n"
+  if pieces.any(piece => piece.breaks_line) and pieces.count(piece => piece is :comma) >= 2 {
+    expect parse(typed) fails RowInCell { line: 5 }
+  } else {
+    expect parse(typed) == perform("flic+ layout")
+  }
+}
+
 test "spaces around a quoted cell are dropped too" {
   expect parse("skill, recognized, flows_into_next, note\n\"flic\" , yes, no, \"low, bent\"\n")
     == perform("flic")
