@@ -1,6 +1,13 @@
 # Notes
 
 ## Open questions about the spec
+- Is it right to refuse a little more than a cell with a line break and two commas? That rule alone
+  doesn't keep rule 13, since four ditto marks can share a row's commas out among cells, as in
+  `",back tuck,","` above `,",no,no`. So for now, a row is also refused if two of its lines would
+  each have a cell for each column, were the quotes ignored.
+- Should a cell with a line break be refused whatever its commas? Nothing less stops stray quotes
+  from joining a full row to a very short one, or to the headings, as README.md describes. For now
+  those are read as notes.
 - Should choreography between two skills break their connection, even if every row flows? The
   ticket doesn't say. For now it does, since rule 4 allows nothing between them. Their skills didn't
   come one after another, so the report has no row for that connection, though their numbers are
@@ -23,6 +30,7 @@
 10. Choreography earns no value, and takes no place under a cap.
 11. Every element number that I'm shown points to the right line of the report.
 12. Without any choreography, my report is as before.
+13. Stray quotes never hide a row that has a cell for each column, filled or empty.
 
 ## Other rules that a user would notice
 - A skill has one group, and each name in the table is a different skill.
@@ -76,7 +84,5 @@
   columns are ignored, and spaces around a cell are dropped. A mark may also be true or false, Y or
   N, T or F, on or off, or 1 or 0, but not empty. A blank row is skipped, so the rows around it can
   connect.
-- A quoted cell may run over several lines. If it then has two commas, and two marks that stand
-  alone between commas or line breaks, it's taken for a row that a stray quote swallowed, and the
-  routine is refused.
+- In a quoted cell, LF, CR LF and a CR on its own each count as a line break.
 - Laying out a score may trust its caller to pass the rulebook and the routine that were scored.

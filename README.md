@@ -61,6 +61,17 @@ list those skills in `connections`, and that entry alone applies.
 element in the order performed. `skill` is spelled exactly as in the rules. `recognized` and
 `flows_into_next` are each yes or no.
 
+**Stray quotes,** such as ditto marks, can make several rows into one, and a file can't show whether
+such a cell is a note. So a cell with a line break and two or more commas is refused, whatever else
+it holds. So is a row of which two lines would each have a cell for each column, were the quotes
+ignored. Remove the stray quote, or put the note on one line.
+
+That can miss a row if cells were left out, and not just left empty, so that the quotes take in
+fewer than two commas. Below `back handspring,yes,yes,"`, the short row `back tuck,yes"` is read as a
+note, and the skills on either side may connect. A short row can also take the marks of the full row
+below it, whose name is then lost. And a stray quote that opens a heading can take in a sheet's only
+row, which leaves an empty routine.
+
 **Choreography** may have rows in the routine too, spelled exactly as in the list, and marked as any
 row is. It earns nothing, and has no line in the report and no number. It still stands between its
 neighbors, so the skills on either side of it don't connect, and the report lists no connection
@@ -106,8 +117,8 @@ command does. [routine_credit.stet](routine_credit.stet) lists all that you can 
 ## What's proved, and what's tested
 The proofs cover the score that's worked out from a rulebook and a list of elements. Reading your
 files is only tested, and so is most of the printed report, including its totals. So the rules below
-hold for the rows that were read. A blank row is skipped, and stray quotes can hide a row that lacks
-a mark, so the skills on either side may connect. [REVIEWS.md](REVIEWS.md) has an example.
+hold for the rows that were read. A blank row is skipped, and stray quotes can hide a short row, as
+described above, so the skills on either side may connect.
 
 Proved of the elements, for every rulebook and routine:
 - Only recognized skills count, none counts twice, and no cap is exceeded.

@@ -643,7 +643,7 @@ const noted_header = "skill,recognized,flows_into_next,notes\n"
 const handspring_layout = `"connections": [{"skills": ["back handspring", "layout"], "bonus": 0.2}]`
 
 fn expect_row_in_cell(rows: Str) {
-  message = "the row that starts on line 2 has a cell with a line break and two or more commas"
+  message = "the row that starts on line 2 has quotes that could be hiding another row"
   advice = "remove a stray quote, or put the note on one line"
   with_tool(() => {
     write_file("rules", beam_skills_with(handspring_layout))

@@ -6,12 +6,13 @@ import error
 import unicode
 import ./routine { Element }
 
-// A quoted cell, in the row that starts on this line, holds what looks like another row.
+// A quoted cell, in the row that starts on this line, may hold another row.
 pub data RowInCell { line: Size }
 
 pub RowInCell is Shown {
   fn text(self) -> Text {
-    "a quote runs on over another element's row, from line {@line} (remove it, or close it)"
+    "the row that starts on line {@line} has quotes that could be hiding another row"
+      + " (remove a stray quote, or put the note on one line)"
   }
 }
 
@@ -45,7 +46,11 @@ fn filled_rows(source: Str) -> List<Row> {
   text = csv.repair(source, ',', csv.Leniency { trim_around_quotes: true })
   var reader = csv.reader(text, ','), rows = List<Row>()
   while reader.next() {
-    if reader.row.any(cell => holds_row(cell)) { fail RowInCell { line: reader.line } }
+    if reader.row.any(cell => may_hold_row(cell))
+        or (rows.first() is some(header) and joins_full_rows(reader.row, header.cells.size)) {
+      fail RowInCell { line: reader.line }
+    }
+
     cells = reader.row.map(cell => "{unicode.trim(cell)}")
     if cells.any(cell => not cell.is_empty()) { rows.push(Row { line: reader.line, cells }) }
   }
@@ -53,16 +58,22 @@ fn filled_rows(source: Str) -> List<Row> {
   rows
 }
 
-const cell_ends = ascii_set(",\n")
+const line_breaks = ascii_set("\r\n")
 
 // Two stray quotes, such as ditto marks in the notes, make all that's between them one cell. That's
 // valid CSV, but an element would vanish, and its neighbors would become adjacent. Such a cell has
-// taken in a line break, and at least one row's two commas and two marks.
-fn holds_row(cell: Str) -> Bool {
-  cell.has('\n')
-    and cell.count(",") >= 2
-    and cell.split_in(cell_ends).count(part => unicode.trim(part).to_bool() is not none) >= 2
+// taken in a line break, and at least one row's two commas. Nothing else tells it from a note,
+// since the row's cells may be empty.
+fn may_hold_row(cell: Str) -> Bool { has_line_break(cell) and cell.count(",") >= 2 }
+
+// More stray quotes can share a row's commas out among several cells, so that no one cell gives it
+// away. Then two of the lines that were joined would each have a cell for each column.
+fn joins_full_rows(cells: [Text], columns: Size) -> Bool {
+  cells.any(cell => has_line_break(cell))
+    and cells.join(",").split_in(line_breaks).count(line => line.count(",") + 1 == columns) >= 2
 }
+
+fn has_line_break(cell: Str) -> Bool { cell.find_in(line_breaks) is not none }
 
 // Where this header has the heading, which it has to have just once.
 fn Row.column(self, heading: Str) -> Size {

@@ -168,6 +168,22 @@ test "stray quotes never hide a row, whichever of its cells are empty" {
   }
 }
 
+test "ditto marks that share a row's commas out among cells don't hide it either" {
+  typed = """
+    note,skill,recognized,flows_into_next
+    wobbled,layout,yes,no
+    ",flic,","
+    ,",no,no
+    """
+
+  expect parse(typed) fails RowInCell { line: 3 }
+}
+
+test "a note of two lines is read, though the row's other notes have commas" {
+  notes = "\"low, bent\nno lift\",\"arms, head, feet\""
+  expect parse("skill,recognized,flows_into_next,a,b\nflic,yes,no,{notes}\n") == perform("flic")
+}
+
 table Piece | typed: Str | breaks_line: Bool {
   word      | "low"      | false
   mark      | "yes"      | false
