@@ -659,3 +659,41 @@ test "ditto marks around a row that lacks a mark are refused" with scenarios {
 test "a note of two lines and two commas is refused, with advice that works" with scenarios {
   expect_row_in_cell("layout,yes,no,\"wobbles, 1\nfalls, 0\"\n")
 }
+
+test "a skill that's listed again with another i, apostrophe or dash is refused" with scenarios {
+  (name, again) = each(
+    ("İleri takla", "ileri takla"),
+    ("sıçrama", "SIÇRAMA"),
+    ("farmer's", "farmer’s"),
+    ("farmer's step-out", "farmer’s step–out"),
+  )
+
+  rows = ["{name},yes,no", "{again},yes,no"]
+  message = "in the rules: the skill \"{again}\" is listed twice"
+  expect_result(acro_skills([name, again]), rows, refusal(1, message))
+}
+
+test "other lookalikes are different skills" with scenarios {
+  names = ["½ turn", "1/2 turn", "step-out", "step out"]
+  rows = ["½ turn,yes,no", "1/2 turn,yes,no", "step-out,yes,no", "step out,yes,no"]
+  stdout = """
+    #  Element   Group  Value  Result
+    1  ½ turn    acro   0.300  counted
+    2  1/2 turn  acro   0.300  counted
+    3  step-out  acro   0.300  counted
+    4  step out  acro   0.300  counted
+
+    Elements     1.200
+    Connections  0.000
+    Difficulty   1.200
+
+    """
+
+  expect_result(acro_skills(names), rows, CommandResult { stdout })
+}
+
+// Rules with just these skills, at 0.3 each.
+fn acro_skills(names: [Str]) -> Text {
+  skills = names.map(name => "\{\"name\": \"{name}\", \"value\": 0.3, \"group\": \"acro\"}")
+  "\{\"groups\": [\{\"name\": \"acro\"}], \"skills\": [{skills.join(", ")}]}"
+}
