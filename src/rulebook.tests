@@ -1,5 +1,6 @@
 import sim
 import tasks
+import unicode
 
 fn with_back_tuck() -> Rulebook {
   var rules = Rulebook(8)
@@ -145,6 +146,81 @@ test "two names clash just when they have the same words, however they're typed"
         with_skill.add_choreography(other)
         with_choreography.add_choreography(other)
       }
+    }
+  }
+}
+
+// Whether the second name is refused after the first. Every kind of name has to agree on that.
+fn clash(name: Str, other: Str) -> Bool {
+  var rules = Rulebook(none), danced = Rulebook(none)
+  rules.add_group(name, none)
+  rules.add_skill(Skill { name, value: 0.1, group: name })
+  rules.add_connection_rule(rule_ending_in(Step {}, name))
+  danced.add_choreography(name)
+
+  var with_skill = copy rules
+  refusals = [
+    is_refused(() => rules.add_group(other, none)),
+    is_refused(() => rules.add_skill(Skill { name: other, value: 0.1, group: name })),
+    is_refused(() => rules.add_connection_rule(rule_ending_in(Step {}, other))),
+    is_refused(() => with_skill.add_choreography(other)),
+    is_refused(() => danced.add_choreography(other)),
+  ]
+
+  expect refusals.all(refusal => refusal == refusals[0])
+  refusals[0]
+}
+
+fn is_refused(add: fn() fails RulebookError) -> Bool {
+  add() catch _ { return true }
+  false
+}
+
+// The spellings on one line count as the same, and those on different lines don't.
+const spellings = """
+  I i \u{130} \u{131} I\u{307} i\u{307}
+  \u{cd} \u{ed} \u{131}\u{301} \u{130}\u{301}
+  \u{1eca} \u{1ecb} \u{131}\u{323} \u{130}\u{323}
+  l L
+  1
+  z Z
+  \u{17c} Z\u{307}
+  iz \u{130}Z
+  i\u{17c} \u{130}Z\u{307}
+  ' \u{2018} \u{2019} \u{2bc}
+  'n \u{2019}N \u{149}
+  `
+  \u{b4}
+  \u{2bb}
+  \u{201b}
+  \u{2032}
+  - \u{2010} \u{2011} \u{2012} \u{2013} \u{2014} \u{2212}
+  --
+  \u{2015}
+  \u{ff0d}
+  \u{bd}
+  1/2
+  \u{b0}
+  \u{ba}
+  """
+
+test "names clash just when they differ in an i, an apostrophe or a dash, of any kind of name" {
+  for at, line in spellings.lines() {
+    for other_at, other_line in spellings.lines() {
+      for spelling in line.words() {
+        for other in other_line.words() {
+          expect clash("a{spelling}b{spelling}", "a{other}b{other}") == (at == other_at)
+        }
+      }
+    }
+  }
+}
+
+test "every letter clashes with its other case" {
+  for code in 0..0x20000 {
+    letter = Char.of(u32(code)) else continue
+    for other in [unicode.upper_char(letter), unicode.lower_char(letter)] {
+      if other != letter { expect clash("{letter}", "{other}") }
     }
   }
 }
