@@ -68,9 +68,8 @@
 - Choreography fits no step, and no connection or stretch runs across it.
 - The rules are refused if they list a group, a skill or a connection twice, name a group or a skill
   that isn't listed, have a connection of fewer than two skills, or have an unknown or repeated
-  field. A skill's name can't be blank, or begin or end with a space. Two skills' names, or two
-  groups', count as one listed twice if they differ only in case, in the kind or number of spaces,
-  in invisible characters or in how an accent was typed.
+  field. A skill's name can't be blank, or begin or end with a space. Groups' names are judged as
+  skills' names are, which README.md describes.
 - The rules are also refused if a connection rule has a blank name, a name that's listed twice
   (judged as skills' names are) or fewer than two steps, or if a step has a skill or a group that
   isn't listed, or a minimum above its maximum. The message gives the first mistake, with the rule's

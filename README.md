@@ -46,6 +46,16 @@ more, with up to three decimal places.
 | `choreography` | The names of a routine's rows that aren't elements, such as `"pose"` | none |
 | `connections_pay` | Whether an identical connection pays `"once"` or `"every_time"` | `"once"` |
 
+**A name that's listed twice** is refused, whether it's a skill's, a group's, a rule's or
+choreography's. Two names count as the same if they differ only in case, in the kind or number of
+spaces, in invisible characters, in how an accent was typed, or in which of these they use:
+- the letters I, İ, ı and i
+- the apostrophes U+0027, U+2018, U+2019 and U+02BC
+- the hyphens and dashes U+002D, U+2010 to U+2014, and U+2212
+
+Other lookalikes, such as "½" and "1/2", are different names. If you list a skill under both, each
+can earn its value.
+
 **A connection rule** pays by group and value, so that the pairs needn't be listed by name:
 
     {"name": "mixed", "bonus": 0.1, "any_order": true,
@@ -155,7 +165,7 @@ Proved of the rulebook:
   rule has two or more steps. No connection is there twice.
 - No two skills have the same name, and nor do two groups, two rules or two entries of choreography.
   No name is both a skill's and choreography's. Which spellings count as the same name is only
-  tested, and REVIEWS.md has some that slip through.
+  tested.
 - Adding a group, a skill, a connection, a connection rule or choreography stores just what was
   given, and leaves the rest alone. It's refused just for the mistakes in the tables that NOTES.md
   lists, and then changes nothing.

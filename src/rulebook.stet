@@ -1,5 +1,6 @@
 // The coach's tables. A mistake in them is refused as they're built, so scoring can trust them.
 import unicode
+import ./spelling { spelling_key }
 
 // Scores are kept exactly, to the thousandth that judges publish.
 pub type Points = Decimal(3)
@@ -146,17 +147,6 @@ pub RulebookError is Shown {
         "\"{name}\" is listed both as a skill and as choreography"
     }
   }
-}
-
-// Two names have the same key if they differ only in case, spacing, invisible characters or how an
-// accent was typed. A name that's pasted from a web page or a PDF often does.
-fn spelling_key(name: Str) -> Text {
-  var visible = ""
-  for char in name.chars {
-    if not unicode.is_default_ignorable(char) { visible.push_char(char) }
-  }
-
-  unicode.name_key(unicode.words(visible).join(" "))
 }
 
 pub fn Connection.name(self) -> Text { joined(@skills) }
