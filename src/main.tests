@@ -697,3 +697,10 @@ fn acro_skills(names: [Str]) -> Text {
   skills = names.map(name => "\{\"name\": \"{name}\", \"value\": 0.3, \"group\": \"acro\"}")
   "\{\"groups\": [\{\"name\": \"acro\"}], \"skills\": [{skills.join(", ")}]}"
 }
+
+test "misspelled choreography is refused, however it's marked" with scenarios {
+  (name, listed) = each(("Pose", "pose"), ("chasse\u{301}", "chass\u{e9}"))
+  rows = ["{name},{each("no", "yes")},yes", "layout,yes,no"]
+  message = "the row \"{name}\" has to be spelled \"{listed}\", as in the list of choreography"
+  expect_result(beam_skills_with(choreography), rows, refusal(1, message))
+}
