@@ -10,6 +10,7 @@ import ./elements {
 import ./routine { Element }
 import ./rulebook { Points, Rulebook, Skill }
 import ./selection { worth }
+import ./spelling { spelling_key }
 
 pub data Score {
   // One for each row, choreography included, in the order performed.
@@ -52,6 +53,17 @@ pub fn score(rules: Rulebook, routine: [Element]) -> Score {
     (every position, row in routine {
       (result.verdicts[position] is :choreography) == rules.choreography.has(row.skill)
     }) and every skill in result.counted { not rules.choreography.has(skill.name) }
+  }
+
+  // No spelling of choreography passes for an element, which would shift the numbers after it.
+  claim if succeeds {
+    every position, row in routine {
+      every listed in rules.choreography {
+        if spelling_key(row.skill) == spelling_key(listed) {
+          result.verdicts[position] is :choreography
+        }
+      }
+    }
   }
 
   // No attempt takes in choreography, or runs across it.
