@@ -57,10 +57,11 @@
   the others, shortest first.
 - The last element may be marked as flowing, which has no effect.
 - A routine spells skills exactly as the table does. A recognized element that isn't in the table is
-  an error, and no score is printed. An unrecognized one may have any name, or none.
+  an error, and no score is printed. An unrecognized one may have any name, or none, unless it's
+  misspelled choreography. Of these two mistakes, the one in the earlier row is reported, and a
+  recognized row that's both is called misspelled choreography.
 - A row is choreography if its name is in `choreography`, spelled exactly, whether or not it's
-  marked as recognized. Its marks have to be filled in, as on any row. In another spelling, it's an
-  element that isn't in the table.
+  marked as recognized. Its marks have to be filled in, as on any row.
 - Choreography has no line in the report and no number. Elements are numbered from 1 without it, in
   both tables, in the reasons and in the message for a skill that isn't in the table. A message that
   gives a line of the file gives the real line. A routine of only choreography has an empty one's

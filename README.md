@@ -83,9 +83,10 @@ below it, whose name is then lost. And a stray quote that opens a heading can ta
 row, which leaves an empty routine.
 
 **Choreography** may have rows in the routine too, spelled exactly as in the list, and marked as any
-row is. It earns nothing, and has no line in the report and no number. It still stands between its
-neighbors, so the skills on either side of it don't connect, and the report lists no connection
-there.
+row is. A row whose name counts as the same but is spelled another way, such as `Pose` for `pose`, is
+refused. Choreography earns nothing, and has no line in the report and no number. It still stands
+between its neighbors, so the skills on either side of it don't connect, and the report lists no
+connection there.
 
 Of two skills with the same value, the one that was recognized first counts. [NOTES.md](NOTES.md)
 has the finer points.
@@ -119,7 +120,7 @@ name of the rule that its stretch got, or none for a connection that's listed by
 `rules.add_choreography("pose")` lists choreography. Leave its rows in the routine, where each gets
 the verdict `:choreography`. Every position in a score is an index into the list that you passed,
 with those rows included. `render` and `UnknownSkill`'s `number` give the coach's numbers, which
-leave them out.
+leave them out. Another spelling of the name makes `score` fail with `MisspelledChoreography`.
 
 `parse_rulebook` and `parse_routine` read the two files, and `render` lays a score out as the
 command does. [routine_credit.stet](routine_credit.stet) lists all that you can import.

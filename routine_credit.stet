@@ -36,9 +36,11 @@ pub type Break = connections.Break
 pub type RulebookError = rulebook.RulebookError
 pub type RowInCell = routine_file.RowInCell
 pub type UnknownSkill = elements.UnknownSkill
+pub type MisspelledChoreography = elements.MisspelledChoreography
 pub type TooLarge = scoring.TooLarge
 
-pub fn score(rules: Rulebook, performed: [Element]) -> Score fails UnknownSkill | TooLarge {
+pub fn score(rules: Rulebook, performed: [Element]) -> Score
+    fails UnknownSkill | MisspelledChoreography | TooLarge {
   scoring.score(rules, performed)
 }
 

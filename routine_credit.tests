@@ -48,3 +48,14 @@ test "a caller lists choreography, and gets the same score and report as from a 
   expect printed == render(from_file, performed, scored)
   expect printed.contains("2  leap     dance  0.300  not counted: repeats element 1\n")
 }
+
+test "a caller's misspelled choreography is refused, by a position that counts every row" {
+  var rules = Rulebook(overall_cap: none)
+  rules.add_choreography("pose")
+  performed = [Element { skill: "pose" }, Element { skill: "Pose", is_recognized: false }]
+  expect score(rules, performed) fails MisspelledChoreography {
+    position: 1,
+    name: "Pose",
+    listed: "pose",
+  }
+}

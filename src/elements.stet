@@ -4,6 +4,7 @@ import ./rulebook { Rulebook, Skill }
 import ./selection {
   Selection, fills_group, is_allowed, loses_overall, loses_to_group, stands_in_way, worth,
 }
+import ./spelling { spelling_key }
 
 pub type Verdict =
   | counted
@@ -31,6 +32,15 @@ pub UnknownSkill is Shown {
   }
 }
 
+// A row's name counts as the same as listed choreography, but isn't spelled exactly so.
+pub data MisspelledChoreography { position: Size, name: Text, listed: Text }
+
+pub MisspelledChoreography is Shown {
+  fn text(self) -> Text {
+    "the row \"{@name}\" has to be spelled \"{@listed}\", as in the list of choreography"
+  }
+}
+
 spec fn performs(element: Element, name: Str) -> Bool {
   element.is_recognized and element.skill == name
 }
@@ -41,21 +51,40 @@ spec fn is_first(routine: [Element], position: Int, name: Str) -> Bool {
     and every earlier in 0..position { not performs(routine[earlier], name) }
 }
 
-pub spec fn has_unknown_skill(rules: Rulebook, routine: [Element]) -> Bool {
-  any element in routine {
-    element.is_recognized
-      and not rules.skills.has(element.skill)
-      and not rules.choreography.has(element.skill)
+spec fn is_like_choreography(rules: Rulebook, name: Str) -> Bool {
+  any listed in rules.choreography { spelling_key(listed) == spelling_key(name) }
+}
+
+// Some row is misspelled choreography, or is a recognized element that isn't in the table.
+pub spec fn has_wrong_name(rules: Rulebook, routine: [Element]) -> Bool {
+  any row in routine {
+    not rules.choreography.has(row.skill)
+      and (is_like_choreography(rules, row.skill)
+        or (row.is_recognized and not rules.skills.has(row.skill)))
   }
 }
 
-// The error names the first recognized element that isn't in the table, and gives its number.
+// The first wrong name is misspelled choreography, and the error gives both spellings.
+pub spec fn is_first_misspelled(
+  rules: Rulebook,
+  routine: [Element],
+  misspelled: MisspelledChoreography,
+) -> Bool {
+  misspelled.position < routine.size
+    and routine[misspelled.position].skill == misspelled.name
+    and not rules.choreography.has(misspelled.name)
+    and rules.choreography.has(misspelled.listed)
+    and spelling_key(misspelled.listed) == spelling_key(misspelled.name)
+    and not has_wrong_name(rules, routine[..misspelled.position])
+}
+
+// The first wrong name is an unknown skill's, and the error gives it and its number.
 pub spec fn is_first_unknown(rules: Rulebook, routine: [Element], unknown: UnknownSkill) -> Bool {
   unknown.position < routine.size
     and performs(routine[unknown.position], unknown.skill)
     and not rules.skills.has(unknown.skill)
-    and not rules.choreography.has(unknown.skill)
-    and not has_unknown_skill(rules, routine[..unknown.position])
+    and not is_like_choreography(rules, unknown.skill)
+    and not has_wrong_name(rules, routine[..unknown.position])
     and unknown.number
       == unknown.position
         + 1
@@ -111,8 +140,9 @@ pub spec fn ties_go_to_first(rules: Rulebook, routine: [Element], counted: [Skil
 }
 
 pub fn credit(rules: Rulebook, routine: [Element]) -> Credit {
-  claim fails == has_unknown_skill(rules, routine)
+  claim fails == has_wrong_name(rules, routine)
   claim if fails UnknownSkill(unknown) { is_first_unknown(rules, routine, unknown) }
+  claim if fails MisspelledChoreography(row) { is_first_misspelled(rules, routine, row) }
   claim if succeeds { could_count(rules, routine, result.counted) }
 
   // No other choice is worth more.
@@ -157,6 +187,10 @@ pub fn credit(rules: Rulebook, routine: [Element]) -> Credit {
     }
 
     if rules.choreography.has(element.skill) { continue }
+    if rules.choreography_like(element.skill) is some(listed) {
+      fail MisspelledChoreography { position, name: element.skill, listed }
+    }
+
     if not element.is_recognized or first_positions.has(element.skill) { continue }
     skill = rules.skills.get(element.skill) else {
       number = routine[..position].count(row => not rules.choreography.has(row.skill)) + 1

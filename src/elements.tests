@@ -48,12 +48,27 @@ test "choreography takes no place under a cap, and is no repeat, however it's ma
   expect result.counted.map(skill => skill.name) == ["turn"]
 }
 
-test "another spelling of choreography is an element, which is numbered without it" {
+test "another spelling of choreography is refused, however it's marked" {
+  var rules = with_pose(beam_rules())
+  rules.add_choreography("Lift-off")
+  (name, listed) = each(("Pose", "pose"), ("po\u{200b}se", "pose"), ("l\u{131}ft–off", "Lift-off"))
+  routine = perform("pose turn {name}{each("", "+", "?", "?+")}")
+  expect credit(rules, routine) fails MisspelledChoreography { position: 2, .. }
+  _ = credit(rules, routine) catch MisspelledChoreography(row) {
+    expect (row.name, row.listed) == (name, listed)
+  }
+}
+
+test "any other unrecognized row may have any name, even another spelling of a skill" {
+  expect verdicts(with_pose(beam_rules()), "poses? Tuck? ?") == [:unrecognized; 3]
+}
+
+test "the first wrong name is reported, and an unknown skill is numbered without choreography" {
   rules = with_pose(beam_rules())
-  expect verdicts(rules, "Pose?") == [:unrecognized]
-  expect verdicts(rules, "pose wobble? pose? Pose pose") fails UnknownSkill {
+  expect verdicts(rules, "Pose? twist POSE") fails MisspelledChoreography { position: 0, .. }
+  expect verdicts(rules, "pose wobble? pose? twist Pose?") fails UnknownSkill {
     position: 3,
     number: 2,
-    skill: "Pose",
+    skill: "twist",
   }
 }

@@ -41,7 +41,7 @@ pub type Rulebook {
   skill_name_keys: Set<Text> = Set(),
   connected_skills: Set<List<Text>> = Set(),
   rule_name_keys: Set<Text> = Set(),
-  choreography_name_keys: Set<Text> = Set(),
+  choreography_by_key: Map<Text, Text> = Map(),
 }
   claim every name, skill in @skills { skill.name == name }
 
@@ -77,7 +77,7 @@ pub type Rulebook {
     every other in @choreography { name == other or spelling_key(name) != spelling_key(other) }
   }
 
-  // The five private sets are only indexes of the tables.
+  // The five private fields are only indexes of the tables.
   claim every name, _ in @group_caps { @group_name_keys.has(spelling_key(name)) }
   claim every key in @group_name_keys {
     any name, _ in @group_caps { spelling_key(name) == key }
@@ -93,9 +93,9 @@ pub type Rulebook {
   claim every key in @rule_name_keys {
     any rule in @connection_rules { spelling_key(rule.name) == key }
   }
-  claim every name in @choreography { @choreography_name_keys.has(spelling_key(name)) }
-  claim every key in @choreography_name_keys {
-    any name in @choreography { spelling_key(name) == key }
+  claim every name in @choreography { @choreography_by_key.has(spelling_key(name)) }
+  claim every key, name in @choreography_by_key {
+    @choreography.has(name) and spelling_key(name) == key
   }
 
 pub type RulebookError =
@@ -207,7 +207,7 @@ pub fn Rulebook.add_skill(edit self, take skill: Skill) fails RulebookError {
   key = spelling_key(skill.name)
   if key.is_empty() { fail RulebookError.blank_skill_name }
   if @skill_name_keys.has(key) { fail RulebookError.duplicate_skill(skill.name) }
-  if @choreography_name_keys.has(key) { fail RulebookError.both_skill_and_choreography(skill.name) }
+  if @choreography_by_key.has(key) { fail RulebookError.both_skill_and_choreography(skill.name) }
 
   // A routine file's cells are trimmed, so it could never name such a skill.
   if unicode.trim(skill.name) != skill.name { fail RulebookError.padded_skill_name(skill.name) }
@@ -302,17 +302,29 @@ pub fn Rulebook.add_choreography(edit self, name: Str) fails RulebookError {
   claim identical(self, Rulebook {
     ..old self,
     choreography: @choreography,
-    choreography_name_keys: @choreography_name_keys,
+    choreography_by_key: @choreography_by_key,
   })
 
   key = spelling_key(name)
   if key.is_empty() { fail RulebookError.blank_choreography_name }
-  if @choreography_name_keys.has(key) { fail RulebookError.duplicate_choreography(name) }
+  if @choreography_by_key.has(key) { fail RulebookError.duplicate_choreography(name) }
   if @skill_name_keys.has(key) { fail RulebookError.both_skill_and_choreography(name) }
   if unicode.trim(name) != name { fail RulebookError.padded_choreography_name(name) }
 
-  @choreography_name_keys.add(key)
+  @choreography_by_key[key] = name
   @choreography.add(name)
+}
+
+// The choreography whose name counts as the same as this one, spelled as it's listed.
+pub fn Rulebook.choreography_like(self, name: Str) -> Text? {
+  claim match result {
+    some(listed) => @choreography.has(listed) and spelling_key(listed) == spelling_key(name)
+    none => every listed in @choreography { spelling_key(listed) != spelling_key(name) }
+  }
+
+  // A key takes a while to work out, and most rows don't need one.
+  if @choreography.is_empty() or @skills.has(name) { return none }
+  @choreography_by_key.get(spelling_key(name))
 }
 
 pub fn Rulebook.lists_connection(self, skills: [Text]) -> Bool { @connected_skills.has(skills) }

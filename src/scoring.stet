@@ -4,8 +4,8 @@ import ./connections {
   lists_every_attempt, lists_every_stretch,
 }
 import ./elements {
-  UnknownSkill, Verdict, could_count, has_unknown_skill, is_first_unknown, is_true_verdict,
-  ties_go_to_first,
+  MisspelledChoreography, UnknownSkill, Verdict, could_count, has_wrong_name, is_first_misspelled,
+  is_first_unknown, is_true_verdict, ties_go_to_first,
 }
 import ./routine { Element }
 import ./rulebook { Points, Rulebook, Skill }
@@ -29,7 +29,8 @@ pub TooLarge is Shown {
   fn text(self) -> Text { "the score is too large to add up" }
 }
 
-// Fails with an `elements.UnknownSkill`, or with a `TooLarge` if the score won't fit in Points.
+// Fails with an `UnknownSkill` or a `MisspelledChoreography` for the first wrong name, or with a
+// `TooLarge` if the score won't fit in Points.
 pub fn score(rules: Rulebook, routine: [Element]) -> Score {
   // The counted skills were recognized, are all different and fit the caps.
   claim if succeeds { could_count(rules, routine, result.counted) }
@@ -129,16 +130,17 @@ pub fn score(rules: Rulebook, routine: [Element]) -> Score {
       and result.difficulty.units == result.element_total.units + result.connection_total.units
   }
 
-  // A routine is only refused for an unknown skill, or for a score that doesn't fit.
+  // A routine is only refused for a wrong name, or for a score that doesn't fit.
   claim if fails {
-    has_unknown_skill(rules, routine)
+    has_wrong_name(rules, routine)
       or (elements.credit(rules, routine) returns credit
         and worth(credit.counted) + bonuses_due(rules, routine) > Int.max_value())
   }
 
-  // An unknown skill is always refused as such, and the first one is named.
-  claim (fails UnknownSkill(_)) == has_unknown_skill(rules, routine)
+  // A wrong name is always refused as such, and the first one is named.
+  claim (fails UnknownSkill(_) or fails MisspelledChoreography(_)) == has_wrong_name(rules, routine)
   claim if fails UnknownSkill(unknown) { is_first_unknown(rules, routine, unknown) }
+  claim if fails MisspelledChoreography(row) { is_first_misspelled(rules, routine, row) }
 
   // The claims above are about calls that end in a score or a refusal, which every call does.
   claim never panics
