@@ -704,3 +704,92 @@ test "misspelled choreography is refused, however it's marked" with scenarios {
   message = "the row \"{name}\" has to be spelled \"{listed}\", as in the list of choreography"
   expect_result(beam_skills_with(choreography), rows, refusal(1, message))
 }
+
+test "a connection across choreography is shown, with its first break" with scenarios {
+  rows = [
+    "back handspring,yes,yes,\"low, bent\nno lift\"",
+    "pose,yes,yes,\"arms, head, feet\"",
+    "layout,yes,no,",
+    "back handspring,yes,no,",
+    "chassé,yes,yes,",
+    "layout,yes,no,",
+    "back handspring,yes,yes,",
+    "pose,no,no,",
+    "chassé,yes,no,",
+    "layout,no,no,",
+    "back handspring,yes,yes,",
+    "layout,yes,no,",
+  ]
+  stdout = """
+    #  Element          Group  Value  Result
+    1  back handspring  acro   0.200  counted
+    2  layout           acro   0.500  counted
+    3  back handspring  acro   0.200  not counted: repeats element 1
+    4  layout           acro   0.500  not counted: repeats element 2
+    5  back handspring  acro   0.200  not counted: repeats element 1
+    6  layout           acro   0.500  not counted: not recognized
+    7  back handspring  acro   0.200  not counted: repeats element 1
+    8  layout           acro   0.500  not counted: repeats element 2
+
+      #  Connection                Bonus  Result
+    1-2  back handspring + layout  0.200  not earned: choreography after element 1
+    3-4  back handspring + layout  0.200  not earned: pause after element 3
+    5-6  back handspring + layout  0.200  not earned: choreography after element 5
+    7-8  back handspring + layout  0.200  earned
+
+    Elements     0.700
+    Connections  0.200
+    Difficulty   0.900
+
+    """
+
+  with_tool(() => {
+    write_file("rules", beam_skills_with("{choreography}, {handspring_layout}"))
+    expect run_command("rules", input: "{noted_header}{rows.join("\n")}\n")
+      == CommandResult { stdout }
+  })
+}
+
+test "a stretch across choreography gets the connection or the rule that it would without it"
+    with scenarios {
+  fields = """
+    {choreography},
+    {handspring_layout},
+    "connection_rules": [
+      \{"name": "acro pair", "bonus": 0.3, "steps": [\{"group": "acro"}, \{"group": "acro"}]},
+      \{"name": "mixed series", "bonus": 0.1, "any_order": true, "steps": [
+        \{"group": "dance"}, \{"group": "dance"}, \{"group": "acro"}
+      ]}
+    ]
+    """
+
+  rows = [
+    "switch leap,yes,yes",
+    "split jump,yes,yes",
+    "chassé,yes,yes",
+    "back tuck,yes,yes",
+    "back handspring,yes,yes",
+    "pose,yes,yes",
+    "layout,yes,no",
+  ]
+  stdout = """
+    #  Element          Group  Value  Result
+    1  switch leap      dance  0.300  counted
+    2  split jump       dance  0.200  counted
+    3  back tuck        acro   0.300  counted
+    4  back handspring  acro   0.200  counted
+    5  layout           acro   0.500  counted
+
+      #  Connection                                           Bonus  Result
+    1-3  switch leap + split jump + back tuck (mixed series)  0.100  not earned: choreography after element 2
+    3-4  back tuck + back handspring (acro pair)              0.300  earned
+    4-5  back handspring + layout                             0.200  not earned: choreography after element 4
+
+    Elements     1.500
+    Connections  0.300
+    Difficulty   1.800
+
+    """
+
+  expect_result(beam_skills_with(fields), rows, CommandResult { stdout })
+}
