@@ -79,6 +79,28 @@ test "a routine that's full of connections matches it too" (world: World, phrase
   expect score(world.rulebook(), model.routine(moves)) == world.score(moves)
 }
 
+// The connection or the rule of each attempt, after the number of its first element.
+fn table_of(scored: Score) -> List<(Int, Connection, Text?)> {
+  scored.attempts.map(
+    attempt => (
+      scored.verdicts[..attempt.start + 1].count(verdict => verdict is not :choreography),
+      attempt.connection,
+      attempt.rule,
+    )
+  )
+}
+
+test "the same connections are listed, in the same order, with choreography as without" (
+  world: World,
+  phrases: [Phrase; 5],
+) {
+  moves = world.moves(phrases)
+  without = moves.filter(move => world.choreography != move.skill)
+  rules = world.rulebook()
+  expect table_of(score(rules, model.routine(moves)))
+    == table_of(score(rules, model.routine(without)))
+}
+
 test "every routine of up to four elements and two skills matches it too" {
   // The two skills tie for one place, and the connections overlap themselves and each other.
   world = World {
