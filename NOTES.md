@@ -8,10 +8,6 @@
 - Should a cell with a line break be refused whatever its commas? Nothing less stops stray quotes
   from joining a full row to a very short one, or to the headings, as README.md describes. For now
   those are read as notes.
-- Should choreography between two skills break their connection, even if every row flows? The
-  ticket doesn't say. For now it does, since rule 4 allows nothing between them. Their skills didn't
-  come one after another, so the report has no row for that connection, though their numbers are
-  consecutive.
 
 ## Rules that must always hold
 1. No skill earns its value twice, and an element that the judges didn't recognize earns nothing.
@@ -31,6 +27,9 @@
 11. Every element number that I'm shown points to the right line of the report.
 12. Without any choreography, my report is as before.
 13. Stray quotes never hide a row that has a cell for each column, filled or empty.
+14. Wherever consecutively numbered elements match a connection or a rule, I'm shown its bonus or
+    the true reason that it wasn't earned.
+15. A routine that was scored before, and still is, has the same totals.
 
 ## Other rules that a user would notice
 - A skill has one group, and each name in the table is a different skill.
@@ -42,9 +41,10 @@
 - Connections may overlap, and each pays: with A + B and A + B + C both listed, A, B, C earns both.
   With `every_time`, A, A, A earns A + A twice.
 - Bonuses have no cap. With `once`, the first unbroken performance is the one that pays.
-- A connection is listed in the report wherever its skills come one after another. If it's broken,
-  the first break is named, and an unrecognized element comes before a pause that follows it.
-- A stretch is any run of consecutive elements. It fits a connection rule if it has one element for
+- A connection is listed in the report wherever its skills have consecutive numbers. If it's broken,
+  the first break is named: an element that's unrecognized, then a pause marked on that element,
+  then choreography after it, and so on to the next element.
+- A stretch is any run of consecutively numbered elements. It fits a connection rule if it has one element for
   each step, and they fit the steps in order. With `any_order`, it fits if there's any way to give
   each step its own element that fits it, and a rule of twenty steps is still answered at once. The
   same skill may be performed for several steps. A name outside the table fits no step.
@@ -66,7 +66,8 @@
   both tables, in the reasons and in the message for a skill that isn't in the table. A message that
   gives a line of the file gives the real line. A routine of only choreography has an empty one's
   report.
-- Choreography fits no step, and no connection or stretch runs across it.
+- Choreography fits no step. A connection or a stretch across it earns nothing and uses nothing up,
+  and a pause that's marked on the choreography itself is never named.
 - The rules are refused if they list a group, a skill or a connection twice, name a group or a skill
   that isn't listed, have a connection of fewer than two skills, or have an unknown or repeated
   field. A skill's name can't be blank, or begin or end with a space. Groups' names are judged as

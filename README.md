@@ -84,9 +84,11 @@ row, which leaves an empty routine.
 
 **Choreography** may have rows in the routine too, spelled exactly as in the list, and marked as any
 row is. A row whose name counts as the same but is spelled another way, such as `Pose` for `pose`, is
-refused. Choreography earns nothing, and has no line in the report and no number. It still stands
-between its neighbors, so the skills on either side of it don't connect, and the report lists no
-connection there.
+refused. Choreography earns nothing, and has no line in the report and no number. It breaks a
+connection, whatever its marks. The skills on either side of it still get their row in the table of
+connections, which says why they earned nothing:
+
+    1-2  back handspring + layout  0.200  not earned: choreography after element 1
 
 Of two skills with the same value, the one that was recognized first counts. [NOTES.md](NOTES.md)
 has the finer points.
@@ -120,7 +122,9 @@ name of the rule that its stretch got, or none for a connection that's listed by
 `rules.add_choreography("pose")` lists choreography. Leave its rows in the routine, where each gets
 the verdict `:choreography`. Every position in a score is an index into the list that you passed,
 with those rows included. `render` and `UnknownSkill`'s `number` give the coach's numbers, which
-leave them out. Another spelling of the name makes `score` fail with `MisspelledChoreography`.
+leave them out. Another spelling of the name makes `score` fail with `MisspelledChoreography`. An
+attempt that choreography breaks has the outcome `:broken(:choreography(after))`, where `after` is
+the position of the element before it. Such an attempt takes up more rows than it has skills.
 
 `parse_rulebook` and `parse_routine` read the two files, and `render` lays a score out as the
 command does. [routine_credit.stet](routine_credit.stet) lists all that you can import.

@@ -1,7 +1,8 @@
 // Finds a routine's connections. This sees the routine as it was performed, and nothing of which
-// elements count, so a repeat or a cap can neither break a connection nor make one. Choreography
-// is never a skill, so it fits nothing, and keeps its neighbors apart.
+// elements count, so a repeat or a cap can neither break a connection nor make one. Elements are
+// matched as if the choreography weren't there, and then any that's between them is a break.
 import ./fitting { rule_due, rule_for }
+import ./lineup { Lineup, elements_from }
 import ./routine { Element }
 import ./rulebook { Connection, ConnectionsPay, Rulebook, Value }
 
@@ -11,9 +12,10 @@ pub type Outcome =
   | repeat(first: Size)
   | broken(Break)
 
-pub type Break = unrecognized(position: Size) | pause(after: Size)
+// Each case holds an element's position, and never a row of choreography's.
+pub type Break = unrecognized(position: Size) | pause(after: Size) | choreography(after: Size)
 
-// A place where a listed connection's skills come one after another, or a stretch that gets a rule.
+// Consecutively numbered elements that are a listed connection's skills, or that get a rule.
 pub data Attempt {
   // For a stretch that gets a rule, this has the skills as performed and the rule's bonus.
   connection: Connection,
@@ -41,54 +43,65 @@ spec fn is_first_performance(routine: [Element], skills: [Text], start: Int) -> 
     and every earlier in 0..start { not is_performed(routine, skills, earlier) }
 }
 
-// From `start`, the elements have these names, however they were marked.
-spec fn is_attempted(routine: [Element], skills: [Text], start: Int) -> Bool {
-  0 <= start < routine.size
-    and start + skills.size <= routine.size
-    and every i, name in skills { routine[start + i].skill == name }
+// From `start`, the elements have these names, however they're marked and whatever choreography is
+// between them.
+spec fn is_attempted(rules: Rulebook, routine: [Element], skills: [Text], start: Int) -> Bool {
+  elements_from(rules, routine, start, skills.size) == skills
 }
 
-// Of the elements in start..end, this went wrong, and nothing did before it.
-spec fn is_first_break(routine: [Element], start: Int, end: Int, cause: Break) -> Bool {
+// Of the rows in start..end, this went wrong, and nothing did before it.
+spec fn is_first_break(
+  rules: Rulebook,
+  routine: [Element],
+  start: Int,
+  end: Int,
+  cause: Break,
+) -> Bool {
   position = match cause {
-    :unrecognized(position) | :pause(position) => position
+    :unrecognized(position) | :pause(position) | :choreography(position) => position
   }
 
   if not (0 <= start <= position < end <= routine.size) { return false }
   element = routine[position]
-  (every earlier in start..position {
-    routine[earlier].is_recognized and routine[earlier].flows_into_next
-  })
+  (every at in start..position + 1 { not rules.choreography.has(routine[at].skill) })
+    and (every earlier in start..position {
+      routine[earlier].is_recognized and routine[earlier].flows_into_next
+    })
     and match cause {
       :unrecognized(_) => not element.is_recognized
       :pause(_) => element.is_recognized and not element.flows_into_next and position < end - 1
+      :choreography(_) => element.is_recognized
+        and element.flows_into_next
+        and position < end - 1
+        and rules.choreography.has(routine[position + 1].skill)
     }
 }
 
 // The connection's skills are where the attempt says, and its outcome is the right one.
-pub spec fn is_true_attempt(routine: [Element], pay: ConnectionsPay, attempt: Attempt) -> Bool {
+pub spec fn is_true_attempt(rules: Rulebook, routine: [Element], attempt: Attempt) -> Bool {
   skills = attempt.connection.skills
   start = attempt.start
-  is_attempted(routine, skills, start) and match attempt.outcome {
+  is_attempted(rules, routine, skills, start) and match attempt.outcome {
     :earned => is_performed(routine, skills, start)
-      and (pay is :every_time or is_first_performance(routine, skills, start))
+      and (rules.connections_pay is :every_time or is_first_performance(routine, skills, start))
     :repeat(first) => is_performed(routine, skills, start)
-      and pay is :once
+      and rules.connections_pay is :once
       and first < start
       and is_first_performance(routine, skills, first)
     :broken(cause) => not is_performed(routine, skills, start)
-      and is_first_break(routine, start, start + skills.size, cause)
+      and is_first_break(rules, routine, start, start + skills.size, cause)
   }
 }
 
-// There's an attempt wherever the connection's skills come one after another.
+// There's an attempt wherever the connection's skills have consecutive numbers.
 pub spec fn lists_every_attempt(
+  rules: Rulebook,
   attempts: [Attempt],
   routine: [Element],
   connection: Connection,
 ) -> Bool {
   every start in 0..routine.size {
-    if is_attempted(routine, connection.skills, start) {
+    if is_attempted(rules, routine, connection.skills, start) {
       any attempt in attempts { attempt.connection == connection and attempt.start == start }
     }
   }
@@ -104,8 +117,8 @@ pub spec fn has_right_bonus(rules: Rulebook, attempt: Attempt) -> Bool {
   }
 }
 
-// The skills of the stretch that has this many elements, from `start`.
-spec fn stretch(routine: [Element], start: Int, size: Int) -> [Text] {
+// The names of this many rows from `start`, choreography included.
+spec fn row_names(routine: [Element], start: Int, size: Int) -> [Text] {
   if not (0 <= start <= start + size <= routine.size) { return [] }
   routine[start..start + size].map(element => element.skill)
 }
@@ -118,7 +131,8 @@ pub spec fn lists_every_stretch(
   size: Int,
 ) -> Bool {
   every start in 0..routine.size - size + 1 {
-    if rule_due(rules, stretch(routine, start, size)) is not none {
+    if elements_from(rules, routine, start, size) is some(skills)
+        and rule_due(rules, skills) is not none {
       any attempt in attempts {
         attempt.rule is not none
           and attempt.start == start
@@ -161,7 +175,7 @@ spec fn due(connection: Connection, pay: ConnectionsPay, times: Int) -> Int {
 
 // The bonus that one stretch is owed under the connection rules, in thousandths.
 spec fn stretch_due(rules: Rulebook, routine: [Element], start: Int, size: Int) -> Int {
-  skills = stretch(routine, start, size)
+  skills = row_names(routine, start, size)
   rule = rule_due(rules, skills) else return 0
   is_paid = match rules.connections_pay {
     :once => is_first_performance(routine, skills, start)
@@ -202,27 +216,34 @@ pub spec fn bonuses_earned(attempts: [Attempt]) -> Int {
 pub fn find_attempts(rules: Rulebook, routine: [Element]) -> List<Attempt> {
   claim bonuses_earned(result) == bonuses_due(rules, routine)
 
-  // No bonus is earned across a pause, an unrecognized element or another element.
+  // No bonus is earned across a pause, an unrecognized element, choreography or another element.
   claim every attempt in result {
     (attempt.outcome is :broken(_))
       != is_performed(routine, attempt.connection.skills, attempt.start)
   }
 
   claim every attempt in result {
-    has_right_bonus(rules, attempt) and is_true_attempt(routine, rules.connections_pay, attempt)
+    has_right_bonus(rules, attempt) and is_true_attempt(rules, routine, attempt)
   }
 
-  claim every connection in rules.connections { lists_every_attempt(result, routine, connection) }
+  claim every connection in rules.connections {
+    lists_every_attempt(rules, result, routine, connection)
+  }
+
   claim every size in 0..=routine.size { lists_every_stretch(rules, result, routine, size) }
   claim are_in_order(rules, result)
 
+  lineup = Lineup(rules, routine)
   var attempts = List<Attempt>()
   for at, connection in rules.connections {
     invariant every attempt in attempts {
       attempt.rule is none and rules.connections[..at].has(attempt.connection)
     }
 
-    invariant every done in rules.connections[..at] { lists_every_attempt(attempts, routine, done) }
+    invariant every done in rules.connections[..at] {
+      lists_every_attempt(rules, attempts, routine, done)
+    }
+
     invariant every j, later in attempts {
       every i in 0..j {
         attempts[i].start != later.start
@@ -230,7 +251,7 @@ pub fn find_attempts(rules: Rulebook, routine: [Element]) -> List<Attempt> {
       }
     }
 
-    attempts.append(attempts_at(connection, rules.connections_pay, routine))
+    attempts.append(attempts_at(rules, routine, lineup, connection))
   }
 
   for size in 0..routine.size + 1 {
@@ -242,7 +263,7 @@ pub fn find_attempts(rules: Rulebook, routine: [Element]) -> List<Attempt> {
     }
 
     invariant every connection in rules.connections {
-      lists_every_attempt(attempts, routine, connection)
+      lists_every_attempt(rules, attempts, routine, connection)
     }
 
     invariant every shorter in 0..size { lists_every_stretch(rules, attempts, routine, shorter) }
@@ -253,7 +274,7 @@ pub fn find_attempts(rules: Rulebook, routine: [Element]) -> List<Attempt> {
     }
 
     if rules.connection_rules.any(rule => rule.steps.size == size) {
-      attempts.append(rule_attempts(rules, routine, size))
+      attempts.append(rule_attempts(rules, routine, lineup, size))
     }
   }
 
@@ -261,9 +282,18 @@ pub fn find_attempts(rules: Rulebook, routine: [Element]) -> List<Attempt> {
   attempts
 }
 
-fn attempts_at(connection: Connection, pay: ConnectionsPay, routine: [Element]) -> List<Attempt> {
-  claim bonuses_earned(result)
-    == due(connection, pay, times_performed(routine, connection.skills, routine.size))
+fn attempts_at(
+  rules: Rulebook,
+  routine: [Element],
+  lineup: Lineup,
+  connection: Connection,
+) -> List<Attempt> {
+  proved require lineup.is_of(rules, routine) and rules.connections.has(connection)
+  claim bonuses_earned(result) == due(
+    connection,
+    rules.connections_pay,
+    times_performed(routine, connection.skills, routine.size),
+  )
   claim every attempt in result {
     (attempt.outcome is :broken(_))
       != is_performed(routine, attempt.connection.skills, attempt.start)
@@ -272,12 +302,14 @@ fn attempts_at(connection: Connection, pay: ConnectionsPay, routine: [Element]) 
   claim every attempt in result {
     attempt.rule is none
       and attempt.connection == connection
-      and is_true_attempt(routine, pay, attempt)
+      and is_true_attempt(rules, routine, attempt)
   }
 
-  claim lists_every_attempt(result, routine, connection)
+  claim lists_every_attempt(rules, result, routine, connection)
   claim result.all_distinct(attempt => attempt.start)
 
+  pay = rules.connections_pay
+  size = connection.skills.size
   var attempts = List<Attempt>(), first_earned: Size? = none
   for start in 0..routine.size {
     spec times = times_performed(routine, connection.skills, start)
@@ -291,8 +323,8 @@ fn attempts_at(connection: Connection, pay: ConnectionsPay, routine: [Element]) 
       none => every earlier in 0..start { not is_performed(routine, connection.skills, earlier) }
     }
 
-    if not has_skills_at(routine, start, connection.skills) { continue }
-    outcome = judge(routine, start, start + connection.skills.size, pay, first_earned)
+    if lineup.stretch(start, size) != connection.skills[..] { continue }
+    outcome = judge(first_break(rules, routine, start, start + size), pay, first_earned)
     if outcome is :earned { first_earned = first_earned else start }
     prove (outcome is :broken(_)) != is_performed(routine, connection.skills, start)
     attempts.push(Attempt { connection, start, outcome })
@@ -302,13 +334,14 @@ fn attempts_at(connection: Connection, pay: ConnectionsPay, routine: [Element]) 
 }
 
 // The attempts at the stretches of this size that get a rule.
-fn rule_attempts(rules: Rulebook, routine: [Element], size: Size) -> List<Attempt> {
+fn rule_attempts(rules: Rulebook, routine: [Element], lineup: Lineup, size: Size) -> List<Attempt> {
+  proved require lineup.is_of(rules, routine) and size >= 2
   claim bonuses_earned(result) == stretches_due(rules, routine, size)
   claim every attempt in result {
     attempt.rule is not none
       and attempt.connection.skills.size == size
       and has_right_bonus(rules, attempt)
-      and is_true_attempt(routine, rules.connections_pay, attempt)
+      and is_true_attempt(rules, routine, attempt)
   }
 
   claim lists_every_stretch(rules, result, routine, size)
@@ -324,16 +357,17 @@ fn rule_attempts(rules: Rulebook, routine: [Element], size: Size) -> List<Attemp
     }
 
     invariant every earlier in 0..start {
-      skills = stretch(routine, earlier, size)
+      skills = row_names(routine, earlier, size)
       if rule_due(rules, skills) is not none and is_performed(routine, skills, earlier) {
         first_earned.has(skills)
       }
     }
 
-    skills = routine[start..start + size].map(element => element.skill)
+    skills = lineup.stretch(start, size) else continue
     rule = rule_for(rules, skills) else continue
     first = first_earned.get(skills)
-    outcome = judge(routine, start, start + size, rules.connections_pay, first)
+    cause = first_break(rules, routine, start, start + size)
+    outcome = judge(cause, rules.connections_pay, first)
     if outcome is :earned and first is none { first_earned[skills] = start }
     connection = Connection { skills, bonus: rule.bonus }
     attempts.push(Attempt { connection, start, outcome, rule: rule.name })
@@ -343,36 +377,28 @@ fn rule_attempts(rules: Rulebook, routine: [Element], size: Size) -> List<Attemp
 }
 
 // `first_earned` is where the same skills first earned their bonus, if they have.
-fn judge(
-  routine: [Element],
-  start: Size,
-  end: Size,
-  pay: ConnectionsPay,
-  first_earned: Size?,
-) -> Outcome {
-  proved require start <= end <= routine.size
-
-  if first_break(routine, start, end) is some(cause) { return :broken(cause) }
+fn judge(broken_by: Break?, pay: ConnectionsPay, first_earned: Size?) -> Outcome {
+  if broken_by is some(cause) { return :broken(cause) }
   if pay is :once and first_earned is some(first) { :repeat(first) } else { :earned }
 }
 
-fn has_skills_at(routine: [Element], start: Size, skills: [Text]) -> Bool {
-  start + skills.size <= routine.size
-    and every i, name in skills { routine[start + i].skill == name }
-}
-
-// A pause after the last element is no break, since the connection is over by then.
-fn first_break(routine: [Element], start: Size, end: Size) -> Break? {
-  proved require start <= end <= routine.size
+// A stretch of n elements takes up more than n rows only if choreography breaks it, so its first
+// break is always in its first n rows. Nothing after its last element is a break.
+fn first_break(rules: Rulebook, routine: [Element], start: Size, end: Size) -> Break? {
+  proved require start < end <= routine.size and not rules.choreography.has(routine[start].skill)
   claim (result is none) == every position in start..end {
-    routine[position].is_recognized and (position == end - 1 or routine[position].flows_into_next)
+    not rules.choreography.has(routine[position].skill)
+      and routine[position].is_recognized
+      and (position == end - 1 or routine[position].flows_into_next)
   }
 
-  claim if result is some(cause) { is_first_break(routine, start, end, cause) }
+  claim if result is some(cause) { is_first_break(rules, routine, start, end, cause) }
 
   for position in start..end {
     if not routine[position].is_recognized { return :unrecognized(position) }
-    if position + 1 < end and not routine[position].flows_into_next { return :pause(position) }
+    if position + 1 == end { break }
+    if not routine[position].flows_into_next { return :pause(position) }
+    if rules.choreography.has(routine[position + 1].skill) { return :choreography(position) }
   }
 
   none

@@ -1,4 +1,4 @@
-import ./helpers { any_skills, beam_rules, perform }
+import ./helpers { any_skills, beam_rules, perform, with_pose }
 
 fn found(shorthand: Str, pay: ConnectionsPay = :once) -> List<(Text, Size, Outcome)> {
   find_attempts(beam_rules(pay: pay), perform(shorthand))
@@ -27,6 +27,19 @@ test "the first break is named, and an element comes before the pause that follo
     == [:broken(:unrecognized(1)), :broken(:unrecognized(1))]
   expect found("leap flic layout").map(attempt => attempt.2)
     == [:broken(:pause(0)), :broken(:pause(1))]
+}
+
+test "choreography is named after its element's own breaks, and before the next one's" {
+  (shorthand, cause) = each(
+    ("pose leap? pose flic? layout", Break.unrecognized(1)),
+    ("pose leap pose+ flic? layout", Break.pause(1)),
+    ("pose leap+ pose? pose flic? layout", Break.choreography(1)),
+    ("pose leap+ flic+ pose pose pose layout?", Break.choreography(2)),
+  )
+
+  attempt = find_attempts(with_pose(beam_rules()), perform(shorthand))[0]
+  expect (attempt.connection.name(), attempt.start) == ("leap + flic + layout", 1)
+  expect attempt.outcome == :broken(cause)
 }
 
 test "attempts that start at the same element are in the rulebook's order" {

@@ -29,6 +29,7 @@ pub spec fn rule_due(rules: Rulebook, names: [Text]) -> ConnectionRule? {
   claim if result is some(rule) {
     rules.connection_rules.has(rule)
       and rule.steps.size == names.size
+      and (every name in names { rules.skills.has(name) })
       and every connection in rules.connections { connection.skills != names }
   }
 

@@ -170,6 +170,7 @@ fn expected_lines(world: World, moves: [Move]) -> List<Text> {
       :earned => "earned"
       :repeat(first) => "not earned: already earned at {span(sheet, first, skills.size)}"
       :broken(:pause(at)) => "not earned: pause after element {number(sheet, at)}"
+      :broken(:choreography(at)) => "not earned: choreography after element {number(sheet, at)}"
       :broken(:unrecognized(at)) => "not earned: element {number(sheet, at)} not recognized"
     }
 

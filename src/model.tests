@@ -298,31 +298,41 @@ fn World.bonus_tenths(self, moves: [Move]) -> Int {
   total + unbroken.sum(ids => @pattern_for(ids).map(found => found.1) else 0)
 }
 
-// All that went wrong with these moves, in the order that it happened.
-fn breaks(moves: [Move], start: Size, size: Size) -> List<Break> {
+// All that went wrong with the elements at these positions, in the order that it happened.
+fn breaks(moves: [Move], positions: [Size]) -> List<Break> {
   var breaks = List<Break>()
-  for at in start..start + size {
-    if at > start and not moves[at - 1].flaw.flows { breaks.push(:pause(at - 1)) }
+  for i, at in positions {
+    if i > 0 {
+      before = positions[i - 1]
+      if not moves[before].flaw.flows { breaks.push(:pause(before)) }
+      if at > before + 1 { breaks.push(:choreography(before)) }
+    }
+
     if not moves[at].flaw.is_recognized { breaks.push(:unrecognized(at)) }
   }
 
   breaks
 }
 
-// Goes through the routine once, as a judge would, and tries each series at each element, and
-// then each stretch that starts there.
+// Goes down the judges' sheet once, which has no choreography, and tries each series at each
+// element, and then each stretch that starts there.
 fn World.attempts(self, moves: [Move]) -> List<Attempt> {
+  var sheet = List<Size>()
+  for at, move in moves {
+    if @choreography != move.skill { sheet.push(at) }
+  }
+
   var attempts = List<Attempt>()
-  for start in 0..moves.size {
+  for line, start in sheet {
     var found = List<(Connection, Text?)>()
     for series in @listed_series() {
       skills = series.skills()
-      if moves[start..].first_items(skills.size).map(move => move.skill) != skills { continue }
+      if sheet[line..].first_items(skills.size).map(at => moves[at].skill) != skills { continue }
       found.push((series.connection(), none))
     }
 
-    for end in start..=moves.size {
-      ids = moves[start..end].map(move => move.skill)
+    for end in line..=sheet.size {
+      ids = sheet[line..end].map(at => moves[at].skill)
       (at, tenths) = @pattern_for(ids) else continue
       found.push((Connection { skills: ids.map(id => "{id}"), bonus: points(tenths) }, "r{at}"))
     }
@@ -330,7 +340,8 @@ fn World.attempts(self, moves: [Move]) -> List<Attempt> {
     for (connection, rule) in found {
       paid =
         attempts.first_where(other => other.connection == connection and other.outcome is :earned)
-      outcome: Outcome = if breaks(moves, start, connection.skills.size).first() is some(cause) {
+      positions = sheet[line..line + connection.skills.size]
+      outcome: Outcome = if breaks(moves, positions).first() is some(cause) {
         :broken(cause)
       } else if paid is some(first) and @pay is :once {
         :repeat(first.start)

@@ -143,12 +143,13 @@ fn outcome_text(outcome: Outcome, size: Size, numbers: [Size]) -> Text {
     :earned => "earned"
     :repeat(first) => "not earned: already earned at {span(first, size, numbers)}"
     :broken(:pause(after)) => "not earned: pause after element {numbers[after]}"
+    :broken(:choreography(after)) => "not earned: choreography after element {numbers[after]}"
     :broken(:unrecognized(position)) => "not earned: element {numbers[position]} not recognized"
   }
 }
 
 fn span(start: Size, size: Size, numbers: [Size]) -> Text {
-  "{numbers[start]}-{numbers[start + size - 1]}"
+  "{numbers[start]}-{numbers[start] + size - 1}"
 }
 
 fn totals(score: Score) -> Text {

@@ -67,11 +67,13 @@ pub fn score(rules: Rulebook, routine: [Element]) -> Score {
     }
   }
 
-  // No attempt takes in choreography, or runs across it.
+  // Choreography is never one of an attempt's skills, and an attempt across it is always broken.
   claim if succeeds {
     every attempt in result.attempts {
-      every i in 0..attempt.connection.skills.size {
-        not rules.choreography.has(routine[attempt.start + i].skill)
+      every i, name in attempt.connection.skills {
+        not rules.choreography.has(name)
+          and (attempt.outcome is :broken(_)
+            or not rules.choreography.has(routine[attempt.start + i].skill))
       }
     }
   }
@@ -86,14 +88,14 @@ pub fn score(rules: Rulebook, routine: [Element]) -> Score {
   // outcome is true.
   claim if succeeds {
     every attempt in result.attempts {
-      has_right_bonus(rules, attempt) and is_true_attempt(routine, rules.connections_pay, attempt)
+      has_right_bonus(rules, attempt) and is_true_attempt(rules, routine, attempt)
     }
   }
 
   // No attempt is left out, or listed twice or out of order.
   claim if succeeds {
     are_in_order(rules, result.attempts) and every connection in rules.connections {
-      lists_every_attempt(result.attempts, routine, connection)
+      lists_every_attempt(rules, result.attempts, routine, connection)
     }
   }
 

@@ -28,18 +28,20 @@ test "an element that doesn't count still stands between its neighbors" {
   expect result.connection_total == 0
 }
 
-test "choreography fits no step, and keeps its neighbors apart even if every row flows" {
+test "choreography fits no step, and breaks a connection even if every row flows" {
   var rules = with_pose(beam_rules())
   rules.add_connection_rule(any_skills("pair", 2))
   rules.add_connection_rule(any_skills("series", 3))
   result = score(rules, perform("flic+ {each("pose+", "pose", "pose?+", "pose?")} layout"))
-  expect result.attempts.is_empty()
+  expect result.attempts.map(attempt => (attempt.connection.name(), attempt.outcome))
+    == [("flic + layout", :broken(:choreography(0)))]
   expect result.difficulty == 0.7
 }
 
 test "choreography around a connection doesn't break it, and inside doesn't use it up" {
   result = score(with_pose(beam_rules()), perform("flic+ pose+ layout pose? flic+ layout+ pose?"))
-  expect result.attempts.map(attempt => (attempt.start, attempt.outcome)) == [(4, :earned)]
+  expect result.attempts.map(attempt => (attempt.start, attempt.outcome))
+    == [(0, :broken(:choreography(0))), (4, :earned)]
 }
 
 test "a repeat and a squeezed-out element complete a rule, which leaves the count alone" {

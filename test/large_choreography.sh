@@ -19,14 +19,16 @@ awk 'BEGIN {
 
 "$PROGRAM" rules.json routine.csv > out
 
-# Every row flows, but a pose keeps each layout apart from the next flic.
+# Every row flows, but a pose breaks the connection from each layout to the next flic.
 cat > expected <<'END'
+ 99998-99999  layout + flic (pair)  0.001  not earned: choreography after element 99998
 99999-100000  flic + layout (pair)  0.001  earned
 
 Elements      0.700
 Connections  50.000
 Difficulty   50.700
 END
-tail -n 5 out | diff expected -
+tail -n 6 out | diff expected -
 test "$(grep -c 'repeats element 2$' out)" = 49999
+test "$(grep -c 'choreography after element' out)" = 49999
 test "$(grep -c pose out)" = 0

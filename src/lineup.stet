@@ -1,0 +1,77 @@
+// A routine's elements as the coach numbers them, with the choreography left out.
+import ./routine { Element }
+import ./rulebook { Rulebook }
+
+pub type Lineup {
+  // The name of each element, in order.
+  skills: List<Text>,
+  // For each row of the routine, where it is in `skills`, or none if it's choreography.
+  places: List<Size?>,
+}
+
+spec fn skills_in(rules: Rulebook, rows: [Element]) -> [Text] {
+  rows.filter(row => not rules.choreography.has(row.skill)).map(row => row.skill)
+}
+
+// The names of this many consecutively numbered elements, of which the first is at `start`.
+pub spec fn elements_from(rules: Rulebook, routine: [Element], start: Int, size: Int) -> [Text]? {
+  opaque
+
+  claim if result is some(skills) {
+    0 <= start < routine.size
+      and start + size <= routine.size
+      and skills.size == size
+      and not rules.choreography.has(routine[start].skill)
+  }
+
+  // Where there's no choreography, they're simply the next rows.
+  claim if 0 <= start < start + size <= routine.size
+      and every at in start..start + size { not rules.choreography.has(routine[at].skill) } {
+    result is some(skills) and every i, name in skills { routine[start + i].skill == name }
+  }
+
+  row = try routine.get(start)
+  if rules.choreography.has(row.skill) { return none }
+  all = skills_in(rules, routine)
+  first = skills_in(rules, routine[..start]).size
+  if first <= first + size <= all.size { all[first..first + size] } else { none }
+}
+
+pub spec fn Lineup.is_of(self, rules: Rulebook, routine: [Element]) -> Bool {
+  @places.size == routine.size and every start in 0..routine.size {
+    every size: Size {
+      @stretch(start, size) == elements_from(rules, routine, start, size)
+    }
+  }
+}
+
+pub fn Lineup.new(rules: Rulebook, routine: [Element]) -> Lineup {
+  claim result.is_of(rules, routine)
+
+  var skills = List<Text>(), places = List<Size?>()
+  for position, row in routine {
+    invariant skills == skills_in(rules, routine[..position]) and places.size == position
+    invariant every earlier, place in places {
+      if rules.choreography.has(routine[earlier].skill) {
+        place is none
+      } else {
+        place is some(at) and at == skills_in(rules, routine[..earlier]).size
+      }
+    }
+
+    if rules.choreography.has(row.skill) {
+      places.push(none)
+    } else {
+      places.push(skills.size)
+      skills.push(row.skill)
+    }
+  }
+
+  Lineup { skills, places }
+}
+
+// There's no stretch from a row of choreography, or if too few elements are left.
+pub fn Lineup.stretch(self, start: Size, size: Size) -> [Text]? {
+  first = try @places[start]
+  if first + size <= @skills.size { @skills[first..first + size] } else { none }
+}
