@@ -139,28 +139,40 @@ pub spec fn ties_go_to_first(rules: Rulebook, routine: [Element], counted: [Skil
   }
 }
 
-pub fn credit(rules: Rulebook, routine: [Element]) -> Credit {
+pub fn check_names(rules: Rulebook, routine: [Element]) {
   claim fails == has_wrong_name(rules, routine)
   claim if fails UnknownSkill(unknown) { is_first_unknown(rules, routine, unknown) }
   claim if fails MisspelledChoreography(row) { is_first_misspelled(rules, routine, row) }
-  claim if succeeds { could_count(rules, routine, result.counted) }
+
+  for position, row in routine {
+    if rules.choreography.has(row.skill) or rules.skills.has(row.skill) { continue }
+    if rules.choreography_like(row.skill) is some(listed) {
+      fail MisspelledChoreography { position, name: row.skill, listed }
+    }
+
+    if row.is_recognized {
+      number = routine[..position].count(earlier => not rules.choreography.has(earlier.skill)) + 1
+      fail UnknownSkill { position, number, skill: row.skill }
+    }
+  }
+}
+
+pub fn credit(rules: Rulebook, routine: [Element]) -> Credit {
+  proved require not has_wrong_name(rules, routine)
+  claim could_count(rules, routine, result.counted)
 
   // No other choice is worth more.
-  claim if succeeds {
-    every other: List<Skill> {
-      if could_count(rules, routine, other) { worth(other) <= worth(result.counted) }
-    }
+  claim every other: List<Skill> {
+    if could_count(rules, routine, other) { worth(other) <= worth(result.counted) }
   }
 
   // Each element has a verdict, and it's true.
-  claim if succeeds {
-    result.verdicts.size == routine.size and every position, verdict in result.verdicts {
-      is_true_verdict(rules, routine, result.counted, position, verdict)
-    }
+  claim result.verdicts.size == routine.size and every position, verdict in result.verdicts {
+    is_true_verdict(rules, routine, result.counted, position, verdict)
   }
 
-  claim if succeeds { ties_go_to_first(rules, routine, result.counted) }
-  claim if succeeds { result.counted.sorted((a, b) => a.value > b.value) }
+  claim ties_go_to_first(rules, routine, result.counted)
+  claim result.counted.sorted((a, b) => a.value > b.value)
 
   var first_positions = Map<Text, Size>(), offered = List<Skill>()
   for position, element in routine {
@@ -187,18 +199,9 @@ pub fn credit(rules: Rulebook, routine: [Element]) -> Credit {
     }
 
     if rules.choreography.has(element.skill) { continue }
-    if rules.choreography_like(element.skill) is some(listed) {
-      fail MisspelledChoreography { position, name: element.skill, listed }
-    }
-
     if not element.is_recognized or first_positions.has(element.skill) { continue }
-    skill = rules.skills.get(element.skill) else {
-      number = routine[..position].count(row => not rules.choreography.has(row.skill)) + 1
-      fail UnknownSkill { position, number, skill: element.skill }
-    }
-
     first_positions[element.skill] = position
-    offered.push(skill)
+    offered.push(rules.skills[element.skill])
   }
 
   // Choreography is never a skill, so skipping it passed over no performance of one.

@@ -1,7 +1,9 @@
 import ./helpers { beam_rules, perform, with_pose }
 
 fn verdicts(rules: Rulebook, shorthand: Str) -> List<Verdict> {
-  credit(rules, perform(shorthand)).verdicts
+  routine = perform(shorthand)
+  check_names(rules, routine)
+  credit(rules, routine).verdicts
 }
 
 test "an empty routine has nothing to count" {
@@ -53,8 +55,8 @@ test "another spelling of choreography is refused, however it's marked" {
   rules.add_choreography("Lift-off")
   (name, listed) = each(("Pose", "pose"), ("po\u{200b}se", "pose"), ("l\u{131}ft–off", "Lift-off"))
   routine = perform("pose turn {name}{each("", "+", "?", "?+")}")
-  expect credit(rules, routine) fails MisspelledChoreography { position: 2, .. }
-  _ = credit(rules, routine) catch MisspelledChoreography(row) {
+  expect check_names(rules, routine) fails MisspelledChoreography { position: 2, .. }
+  check_names(rules, routine) catch MisspelledChoreography(row) {
     expect (row.name, row.listed) == (name, listed)
   }
 }

@@ -322,8 +322,6 @@ pub fn Rulebook.choreography_like(self, name: Str) -> Text? {
     none => every listed in @choreography { spelling_key(listed) != spelling_key(name) }
   }
 
-  // A key takes a while to work out, and most rows don't need one.
-  if @choreography.is_empty() or @skills.has(name) { return none }
   @choreography_by_key.get(spelling_key(name))
 }
 

@@ -135,8 +135,8 @@ pub fn score(rules: Rulebook, routine: [Element]) -> Score {
   // A routine is only refused for a wrong name, or for a score that doesn't fit.
   claim if fails {
     has_wrong_name(rules, routine)
-      or (elements.credit(rules, routine) returns credit
-        and worth(credit.counted) + bonuses_due(rules, routine) > Int.max_value())
+      or worth(elements.credit(rules, routine).counted) + bonuses_due(rules, routine)
+        > Int.max_value()
   }
 
   // A wrong name is always refused as such, and the first one is named.
@@ -148,6 +148,7 @@ pub fn score(rules: Rulebook, routine: [Element]) -> Score {
   claim never panics
   claim terminates
 
+  elements.check_names(rules, routine)
   credit = elements.credit(rules, routine)
   attempts = connections.find_attempts(rules, routine)
   element_total = credit.counted.sum(skill => i128(skill.value.units))
