@@ -132,6 +132,8 @@ pub spec fn lists_every_stretch(
 ) -> Bool {
   every start in 0..routine.size - size + 1 {
     if elements_from(rules, routine, start, size) is some(skills)
+        // This only tells the prover that they're ordinary names, as `elements_from` claims.
+        and (every name in skills { name.size <= Size.max_items() })
         and rule_due(rules, skills) is not none {
       any attempt in attempts {
         attempt.rule is not none
@@ -363,10 +365,20 @@ fn rule_attempts(rules: Rulebook, routine: [Element], lineup: Lineup, size: Size
       }
     }
 
+    // Only rows with no choreography among them are due a bonus, and they're the lineup's stretch.
+    spec names = row_names(routine, start, size)
+    prove if rule_due(rules, names) is not none {
+      elements_from(rules, routine, start, size) == names
+    }
+
     skills = lineup.stretch(start, size) else continue
     rule = rule_for(rules, skills) else continue
     first = first_earned.get(skills)
     cause = first_break(rules, routine, start, start + size)
+    prove (cause is none) == is_performed(routine, skills, start)
+    prove (cause is none)
+      == (rule_due(rules, names) is not none and is_performed(routine, names, start))
+    prove if cause is none { skills == names }
     outcome = judge(cause, rules.connections_pay, first)
     if outcome is :earned and first is none { first_earned[skills] = start }
     connection = Connection { skills, bonus: rule.bonus }

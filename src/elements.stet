@@ -260,6 +260,8 @@ pub fn credit(rules: Rulebook, routine: [Element]) -> Credit {
 // The verdict on a skill's first recognized performance. If both caps are full, the group's is
 // named, since raising the overall cap wouldn't help.
 fn first_verdict(rules: Rulebook, chosen: Selection, skill: Skill) -> Verdict {
+  proved require rules.group_caps.has(skill.group)
+
   if chosen.has(skill.name) { return :counted }
   if chosen.is_group_full(rules, skill.group) { :group_full } else { :routine_full }
 }

@@ -21,6 +21,7 @@ pub spec fn elements_from(rules: Rulebook, routine: [Element], start: Int, size:
     0 <= start < routine.size
       and start + size <= routine.size
       and skills.size == size
+      and (every name in skills { name.size <= Size.max_items() })
       and not rules.choreography.has(routine[start].skill)
   }
 
@@ -34,7 +35,31 @@ pub spec fn elements_from(rules: Rulebook, routine: [Element], start: Int, size:
   if rules.choreography.has(row.skill) { return none }
   all = skills_in(rules, routine)
   first = skills_in(rules, routine[..start]).size
+  if 0 < size <= routine.size - start { proof splits_around(rules, routine, start, start + size) }
   if first <= first + size <= all.size { all[first..first + size] } else { none }
+}
+
+// Rows that have no choreography among them are all in the lineup, side by side.
+proof fn splits_around(rules: Rulebook, routine: [Element], start: Int, end: Int) {
+  require 0 <= start <= end <= routine.size
+
+  spec all = skills_in(rules, routine)
+  spec first = skills_in(rules, routine[..start]).size
+  claim if every at in start..end { not rules.choreography.has(routine[at].skill) } {
+    first + end - start <= all.size
+      and every i in 0..end - start { all[first + i] == routine[start + i].skill }
+  }
+
+  if every at in start..end { not rules.choreography.has(routine[at].skill) } {
+    prove routine == routine[..start] + routine[start..end] + routine[end..]
+    filter_join(routine[..start], routine[start..end], row => not rules.choreography.has(row.skill))
+    filter_join(
+      routine[..start] + routine[start..end],
+      routine[end..],
+      row => not rules.choreography.has(row.skill),
+    )
+    filter_all(routine[start..end], row => not rules.choreography.has(row.skill))
+  }
 }
 
 pub spec fn Lineup.is_of(self, rules: Rulebook, routine: [Element]) -> Bool {
@@ -72,6 +97,8 @@ pub fn Lineup.new(rules: Rulebook, routine: [Element]) -> Lineup {
 
 // There's no stretch from a row of choreography, or if too few elements are left.
 pub fn Lineup.stretch(self, start: Size, size: Size) -> [Text]? {
+  proved require start < @places.size
+
   first = try @places[start]
   if first + size <= @skills.size { @skills[first..first + size] } else { none }
 }
