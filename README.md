@@ -71,6 +71,11 @@ list those skills in `connections`, and that entry alone applies.
 element in the order performed. `skill` is spelled exactly as in the rules. `recognized` and
 `flows_into_next` are each yes or no.
 
+**A file holds just one routine.** Other columns are ignored, even one that names the athlete, and a
+blank row neither ends the routine nor breaks a connection. Two athletes on one sheet are scored as
+one, and a skill of the first can connect to a skill of the second, so give each routine its own
+file.
+
 **Stray quotes,** such as ditto marks, can make several rows into one, and a file can't show whether
 such a cell is a note. So a cell with a line break and two or more commas is refused, whatever else
 it holds. So is a row of which two lines would each have a cell for each column, were the quotes

@@ -794,3 +794,17 @@ test "a stretch across choreography gets the connection or the rule that it woul
 
   expect_result(beam_skills_with(fields), rows, CommandResult { stdout })
 }
+
+test "a file is one routine, whatever its other columns and blank rows" with scenarios {
+  sheet = """
+    athlete,skill,recognized,flows_into_next
+    Ann,back handspring,yes,yes
+    ,,,
+    Bea,layout,yes,no
+    """
+
+  with_tool(() => {
+    write_file("rules", beam_skills_with(handspring_layout))
+    expect run_command("rules", input: sheet).stdout.ends_with("Difficulty   0.900\n")
+  })
+}
