@@ -52,13 +52,6 @@ proof fn splits_around(rules: Rulebook, routine: [Element], start: Int, end: Int
 
   if every at in start..end { not rules.choreography.has(routine[at].skill) } {
     prove routine == routine[..start] + routine[start..end] + routine[end..]
-    filter_join(routine[..start], routine[start..end], row => not rules.choreography.has(row.skill))
-    filter_join(
-      routine[..start] + routine[start..end],
-      routine[end..],
-      row => not rules.choreography.has(row.skill),
-    )
-    filter_all(routine[start..end], row => not rules.choreography.has(row.skill))
   }
 }
 
