@@ -44,10 +44,10 @@
 - A connection is listed in the report wherever its skills have consecutive numbers. If it's broken,
   the first break is named: an element that's unrecognized, then a pause marked on that element,
   then choreography after it, and so on to the next element.
-- A stretch is any run of consecutively numbered elements. It fits a connection rule if it has one element for
-  each step, and they fit the steps in order. With `any_order`, it fits if there's any way to give
-  each step its own element that fits it, and a rule of twenty steps is still answered at once. The
-  same skill may be performed for several steps. A name outside the table fits no step.
+- A stretch is any run of consecutively numbered elements. It fits a connection rule if it has one
+  element for each step, and they fit the steps in order. With `any_order`, it fits if there's any
+  way to give each step its own element that fits it, and a rule of twenty steps is still answered
+  at once. The same skill may be performed for several steps. A name outside the table fits no step.
 - Of the rules that a stretch fits with the same, largest bonus, the one listed first is named. If
   its skills are listed in `connections`, in that order, it gets no rule, even a larger one.
 - Stretches pay separately even if they overlap. With `once`, the same skills in the same order pay

@@ -82,14 +82,14 @@ it holds. So is a row of which two lines would each have a cell for each column,
 ignored. Remove the stray quote, or put the note on one line.
 
 That can miss a row if cells were left out, and not just left empty, so that the quotes take in
-fewer than two commas. Below `back handspring,yes,yes,"`, the short row `back tuck,yes"` is read as a
-note, and the skills on either side may connect. A short row can also take the marks of the full row
-below it, whose name is then lost. And a stray quote that opens a heading can take in a sheet's only
-row, which leaves an empty routine.
+fewer than two commas. Below `back handspring,yes,yes,"`, the short row `back tuck,yes"` is read as
+a note, and the skills on either side may connect. A short row can also take the marks of the full
+row below it, whose name is then lost. And a stray quote that opens a heading can take in a sheet's
+only row, which leaves an empty routine.
 
 **Choreography** may have rows in the routine too, spelled exactly as in the list, and marked as any
-row is. A row whose name counts as the same but is spelled another way, such as `Pose` for `pose`, is
-refused. Choreography earns nothing, and has no line in the report and no number. It breaks a
+row is. A row whose name counts as the same but is spelled another way, such as `Pose` for `pose`,
+is refused. Choreography earns nothing, and has no line in the report and no number. It breaks a
 connection, whatever its marks. The skills on either side of it still get their row in the table of
 connections, which says why they earned nothing:
 
@@ -149,33 +149,36 @@ Proved of the elements, for every rulebook and routine:
   worth the same and were recognized earlier. If both caps are full, the group's is named.
 - Changing the connections or the connection rules never changes which elements count.
 - A row is choreography exactly when its name is in that list, however it's marked. It never counts,
-  and the elements' total is the same without it.
+  and the elements' total is the same without it. No routine is scored with a row whose name counts
+  as the same as choreography's but is spelled another way.
 
-Proved of connections, where a stretch is any run of consecutive rows:
+Proved of connections, where a stretch is any run of consecutively numbered elements:
 - A stretch whose skills are listed in `connections` gets that entry's bonus alone. Any other gets
   the largest rule that it fits, and the first listed on a tie.
 - A stretch fits an any-order rule exactly when some order of its skills fits the steps. It fits no
   rule if one of its names isn't in the table.
 - The score lists each stretch that gets a connection or a rule, and no other. Each is there once,
   so none earns two bonuses. They're in the order that NOTES.md gives.
-- Such a stretch earns its bonus if its skills were all recognized, with no pause between them,
-  whether or not they count. Otherwise it earns nothing, and its first break is named.
+- Such a stretch earns its bonus if its skills were all recognized, with no pause and no
+  choreography between them, whether or not they count. Otherwise it earns nothing, and its first
+  break is named.
 - Under `once`, the same skills in the same order pay only at their first unbroken performance.
   Later unbroken ones point to it.
-- No connection includes choreography, or runs across it.
+- Choreography is never one of a connection's skills.
 
 Proved of the whole score:
 - The difficulty is exactly the counted values plus the earned bonuses.
-- Unless memory runs out, scoring always ends in a score or one of two refusals. One is for a
-  recognized name that's neither a skill nor choreography, and gives the first such name and its
-  element number. The other is for a score that's too large to hold (over 9 million billion).
+- Unless memory runs out, scoring always ends in a score or one of three refusals. Two are for the
+  first wrong name. For misspelled choreography, that gives the row's name and the listed spelling.
+  For any other recognized name that's neither a skill nor choreography, it gives the name and its
+  element number. The third is for a score that's too large to hold (over 9 million billion).
 
 Proved of the rulebook:
 - Each skill's group is listed. Each connection has two or more listed skills, and each connection
   rule has two or more steps. No connection is there twice.
 - No two skills have the same name, and nor do two groups, two rules or two entries of choreography.
-  No name is both a skill's and choreography's. Which spellings count as the same name is only
-  tested.
+  No name is both a skill's and choreography's. Which spellings count as the same name, here and in
+  a routine, is only tested.
 - Adding a group, a skill, a connection, a connection rule or choreography stores just what was
   given, and leaves the rest alone. It's refused just for the mistakes in the tables that NOTES.md
   lists, and then changes nothing.
@@ -189,7 +192,8 @@ Proved of the report, before it's laid out as text:
   every other kind of reason.
 
 Only tested:
-- Decoding the JSON, that a valid rules file is accepted, and all of reading the CSV.
+- Decoding the JSON, that a valid rules file is accepted, and all of reading the CSV, including
+  which stray quotes are caught.
 - Which names count as blank or as having a space at one end, and which mistake is named when the
   rules are refused.
 - That an any-order rule of twenty steps is answered at once.
