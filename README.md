@@ -137,8 +137,8 @@ command does. [routine_credit.stet](routine_credit.stet) lists all that you can 
 ## What's proved, and what's tested
 The proofs cover the score that's worked out from a rulebook and a list of elements. Reading your
 files is only tested, and so is most of the printed report, including its totals. So the rules below
-hold for the rows that were read. A blank row is skipped, and stray quotes can hide a short row, as
-described above, so the skills on either side may connect.
+hold for the rows that were read. A blank row is skipped, and stray quotes can hide a row in the
+ways described above, so the skills on either side may connect.
 
 Proved of the elements, for every rulebook and routine:
 - Only recognized skills count, none counts twice, and no cap is exceeded.
