@@ -1,6 +1,10 @@
 // Finds a routine's connections. This sees the routine as it was performed, and nothing of which
 // elements count, so a repeat or a cap can neither break a connection nor make one. Elements are
 // matched as if the choreography weren't there, and then any that's between them is a break.
+//
+// The claims' terms are defined in specs/connections.stet.
+part specs/connections
+
 import ./fitting { rule_due, rule_for }
 import ./lineup { Lineup, elements_from }
 import ./routine { Element }
@@ -27,192 +31,6 @@ pub data Attempt {
 
 pub fn Attempt.earnings(self) -> Value {
   if @outcome is :earned { @connection.bonus } else { 0 }
-}
-
-// From `start`, each of these skills was performed and recognized, and flowed into the next one.
-pub spec fn is_performed(routine: [Element], skills: [Text], start: Int) -> Bool {
-  0 <= start < routine.size and start + skills.size <= routine.size and every i, name in skills {
-    routine[start + i].skill == name
-      and routine[start + i].is_recognized
-      and (i == skills.size - 1 or routine[start + i].flows_into_next)
-  }
-}
-
-spec fn is_first_performance(routine: [Element], skills: [Text], start: Int) -> Bool {
-  is_performed(routine, skills, start)
-    and every earlier in 0..start { not is_performed(routine, skills, earlier) }
-}
-
-// From `start`, the elements have these names, however they're marked and whatever choreography is
-// between them.
-spec fn is_attempted(rules: Rulebook, routine: [Element], skills: [Text], start: Int) -> Bool {
-  elements_from(rules, routine, start, skills.size) == skills
-}
-
-// Of the rows in start..end, this went wrong, and nothing did before it.
-spec fn is_first_break(
-  rules: Rulebook,
-  routine: [Element],
-  start: Int,
-  end: Int,
-  cause: Break,
-) -> Bool {
-  position = match cause {
-    :unrecognized(position) | :pause(position) | :choreography(position) => position
-  }
-
-  if not (0 <= start <= position < end <= routine.size) { return false }
-  element = routine[position]
-  (every at in start..position + 1 { not rules.choreography.has(routine[at].skill) })
-    and (every earlier in start..position {
-      routine[earlier].is_recognized and routine[earlier].flows_into_next
-    })
-    and match cause {
-      :unrecognized(_) => not element.is_recognized
-      :pause(_) => element.is_recognized and not element.flows_into_next and position < end - 1
-      :choreography(_) => element.is_recognized
-        and element.flows_into_next
-        and position < end - 1
-        and rules.choreography.has(routine[position + 1].skill)
-    }
-}
-
-// The connection's skills are where the attempt says, and its outcome is the right one.
-pub spec fn is_true_attempt(rules: Rulebook, routine: [Element], attempt: Attempt) -> Bool {
-  skills = attempt.connection.skills
-  start = attempt.start
-  is_attempted(rules, routine, skills, start) and match attempt.outcome {
-    :earned => is_performed(routine, skills, start)
-      and (rules.connections_pay is :every_time or is_first_performance(routine, skills, start))
-    :repeat(first) => is_performed(routine, skills, start)
-      and rules.connections_pay is :once
-      and first < start
-      and is_first_performance(routine, skills, first)
-    :broken(cause) => not is_performed(routine, skills, start)
-      and is_first_break(rules, routine, start, start + skills.size, cause)
-  }
-}
-
-// There's an attempt wherever the connection's skills have consecutive numbers.
-pub spec fn lists_every_attempt(
-  rules: Rulebook,
-  attempts: [Attempt],
-  routine: [Element],
-  connection: Connection,
-) -> Bool {
-  every start in 0..routine.size {
-    if is_attempted(rules, routine, connection.skills, start) {
-      any attempt in attempts { attempt.connection == connection and attempt.start == start }
-    }
-  }
-}
-
-// The attempt is at a listed connection, or has the name and the bonus of the rule that it's due.
-pub spec fn has_right_bonus(rules: Rulebook, attempt: Attempt) -> Bool {
-  match attempt.rule {
-    none => rules.connections.has(attempt.connection)
-    some(name) => rule_due(rules, attempt.connection.skills) is some(rule)
-      and rule.name == name
-      and rule.bonus == attempt.connection.bonus
-  }
-}
-
-// The names of this many rows from `start`, choreography included.
-spec fn row_names(routine: [Element], start: Int, size: Int) -> [Text] {
-  if not (0 <= start <= start + size <= routine.size) { return [] }
-  routine[start..start + size].map(element => element.skill)
-}
-
-// There's an attempt at each stretch of this size that's due a rule.
-pub spec fn lists_every_stretch(
-  rules: Rulebook,
-  attempts: [Attempt],
-  routine: [Element],
-  size: Int,
-) -> Bool {
-  every start in 0..routine.size - size + 1 {
-    if elements_from(rules, routine, start, size) is some(skills)
-        // This only tells the prover that they're ordinary names, as `elements_from` claims.
-        and (every name in skills { name.size <= Size.max_items() })
-        and rule_due(rules, skills) is not none {
-      any attempt in attempts {
-        attempt.rule is not none
-          and attempt.start == start
-          and attempt.connection.skills.size == size
-      }
-    }
-  }
-}
-
-// Of two attempts that start together, listed connections come first, in the rulebook's order, and
-// then the stretches that get a rule, shortest first.
-spec fn goes_before(rules: Rulebook, earlier: Attempt, later: Attempt) -> Bool {
-  if earlier.rule is none {
-    later.rule is not none
-      or appears_before(rules.connections, earlier.connection, later.connection)
-  } else {
-    later.rule is not none and earlier.connection.skills.size < later.connection.skills.size
-  }
-}
-
-// The attempts are in the order that they start, and then as above. So none is there twice.
-pub spec fn are_in_order(rules: Rulebook, attempts: [Attempt]) -> Bool {
-  every j, later in attempts {
-    every i in 0..j {
-      attempts[i].start < later.start
-        or (attempts[i].start == later.start and goes_before(rules, attempts[i], later))
-    }
-  }
-}
-
-// How many times these skills were connected, starting before `end`.
-spec fn times_performed(routine: [Element], skills: [Text], end: Int) -> Int {
-  range_list(0, end).count(start => is_performed(routine, skills, start))
-}
-
-// The bonus for a connection that was performed this many times, in thousandths.
-spec fn due(connection: Connection, pay: ConnectionsPay, times: Int) -> Int {
-  connection.bonus.units * if pay is :once { min(times, 1) } else { times }
-}
-
-// The bonus that one stretch is owed under the connection rules, in thousandths.
-spec fn stretch_due(rules: Rulebook, routine: [Element], start: Int, size: Int) -> Int {
-  skills = row_names(routine, start, size)
-  rule = rule_due(rules, skills) else return 0
-  is_paid = match rules.connections_pay {
-    :once => is_first_performance(routine, skills, start)
-    :every_time => is_performed(routine, skills, start)
-  }
-
-  if is_paid { rule.bonus.units } else { 0 }
-}
-
-spec fn stretches_due(rules: Rulebook, routine: [Element], size: Int) -> Int {
-  range_list(0, routine.size - size + 1).sum(start => stretch_due(rules, routine, start, size))
-}
-
-// All the bonuses that the routine is owed, in thousandths.
-pub spec fn bonuses_due(rules: Rulebook, routine: [Element]) -> Int {
-  listed_bonuses_due(rules, routine)
-    + range_list(0, routine.size + 1).sum(size => stretches_due(rules, routine, size))
-}
-
-spec fn listed_bonuses_due(rules: Rulebook, routine: [Element]) -> Int {
-  rules.connections.sum(
-    connection => due(
-      connection,
-      rules.connections_pay,
-      times_performed(routine, connection.skills, routine.size),
-    )
-  )
-}
-
-pub spec fn bonuses_earned(attempts: [Attempt]) -> Int {
-  attempts.sum(attempt => if attempt.outcome is :earned {
-    attempt.connection.bonus.units
-  } else {
-    0
-  })
 }
 
 pub fn find_attempts(rules: Rulebook, routine: [Element]) -> List<Attempt> {
