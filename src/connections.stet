@@ -6,9 +6,9 @@
 part specs/connections
 
 import ./fitting { rule_due, rule_for }
-import ./lineup { Lineup, elements_from }
+import ./lineup { Lineup, stretch_at }
 import ./routine { Element }
-import ./rulebook { Connection, ConnectionsPay, Rulebook, Value }
+import ./rulebook { Connection, ConnectionRule, ConnectionsPay, Rulebook, Value }
 
 pub type Outcome =
   | earned
@@ -177,16 +177,11 @@ fn rule_attempts(rules: Rulebook, routine: [Element], lineup: Lineup, size: Size
     }
 
     invariant every earlier in 0..start {
-      skills = row_names(routine, earlier, size)
-      if rule_due(rules, skills) is not none and is_performed(routine, skills, earlier) {
+      if stretch_at(rules, routine, earlier, size) is some(skills)
+          and rule_at(rules, routine, earlier, size) is not none
+          and is_performed(routine, skills, earlier) {
         first_earned.has(skills)
       }
-    }
-
-    // Only rows with no choreography among them are due a bonus, and they're the lineup's stretch.
-    spec names = row_names(routine, start, size)
-    prove if rule_due(rules, names) is not none {
-      elements_from(rules, routine, start, size) == names
     }
 
     skills = lineup.stretch(start, size) else continue
@@ -194,9 +189,6 @@ fn rule_attempts(rules: Rulebook, routine: [Element], lineup: Lineup, size: Size
     first = first_earned.get(skills)
     cause = first_break(rules, routine, start, start + size)
     prove (cause is none) == is_performed(routine, skills, start)
-    prove (cause is none)
-      == (rule_due(rules, names) is not none and is_performed(routine, names, start))
-    prove if cause is none { skills == names }
     outcome = judge(cause, rules.connections_pay, first)
     if outcome is :earned and first is none { first_earned[skills] = start }
     connection = Connection { skills, bonus: rule.bonus }

@@ -14,7 +14,7 @@ spec fn skills_in(rules: Rulebook, rows: [Element]) -> [Text] {
 }
 
 // The names of this many consecutively numbered elements, of which the first is at `start`.
-pub spec fn elements_from(rules: Rulebook, routine: [Element], start: Int, size: Int) -> [Text]? {
+pub spec fn stretch_at(rules: Rulebook, routine: [Element], start: Int, size: Int) -> [Text]? {
   opaque
 
   claim if result is some(skills) {
@@ -58,7 +58,7 @@ proof fn splits_around(rules: Rulebook, routine: [Element], start: Int, end: Int
 pub spec fn Lineup.is_of(self, rules: Rulebook, routine: [Element]) -> Bool {
   @places.size == routine.size and every start in 0..routine.size {
     every size: Size {
-      @stretch(start, size) == elements_from(rules, routine, start, size)
+      @stretch(start, size) == stretch_at(rules, routine, start, size)
     }
   }
 }

@@ -19,7 +19,7 @@ spec fn is_first_performance(routine: [Element], skills: [Text], start: Int) -> 
 // From `start`, the elements have these names, however they're marked and whatever choreography is
 // between them.
 spec fn is_attempted(rules: Rulebook, routine: [Element], skills: [Text], start: Int) -> Bool {
-  elements_from(rules, routine, start, skills.size) == skills
+  stretch_at(rules, routine, start, skills.size) == skills
 }
 
 // Of the rows in start..end, this went wrong, and nothing did before it.
@@ -90,10 +90,16 @@ pub spec fn has_right_bonus(rules: Rulebook, attempt: Attempt) -> Bool {
   }
 }
 
-// The names of this many rows from `start`, choreography included.
-spec fn row_names(routine: [Element], start: Int, size: Int) -> [Text] {
-  if not (0 <= start <= start + size <= routine.size) { return [] }
-  routine[start..start + size].map(element => element.skill)
+// The rule that the stretch is due, however it was performed.
+spec fn rule_at(rules: Rulebook, routine: [Element], start: Int, size: Int) -> ConnectionRule? {
+  skills = try stretch_at(rules, routine, start, size)
+
+  // This only tells the prover that they're ordinary names, as `stretch_at` claims.
+  if every name in skills { name.size <= Size.max_items() } {
+    rule_due(rules, skills)
+  } else {
+    none
+  }
 }
 
 // There's an attempt at each stretch of this size that's due a rule.
@@ -104,10 +110,7 @@ pub spec fn lists_every_stretch(
   size: Int,
 ) -> Bool {
   every start in 0..routine.size - size + 1 {
-    if elements_from(rules, routine, start, size) is some(skills)
-        // This only tells the prover that they're ordinary names, as `elements_from` claims.
-        and (every name in skills { name.size <= Size.max_items() })
-        and rule_due(rules, skills) is not none {
+    if rule_at(rules, routine, start, size) is not none {
       any attempt in attempts {
         attempt.rule is not none
           and attempt.start == start
@@ -150,8 +153,8 @@ spec fn due(connection: Connection, pay: ConnectionsPay, times: Int) -> Int {
 
 // The bonus that one stretch is owed under the connection rules, in thousandths.
 spec fn stretch_due(rules: Rulebook, routine: [Element], start: Int, size: Int) -> Int {
-  skills = row_names(routine, start, size)
-  rule = rule_due(rules, skills) else return 0
+  skills = stretch_at(rules, routine, start, size) else return 0
+  rule = rule_at(rules, routine, start, size) else return 0
   is_paid = match rules.connections_pay {
     :once => is_first_performance(routine, skills, start)
     :every_time => is_performed(routine, skills, start)
