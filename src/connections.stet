@@ -3,7 +3,7 @@
 // matched as if the choreography weren't there, and then any that's between them is a break.
 //
 // The claims' terms are defined in specs/connections.stet.
-part specs/connections
+part proofs/scanning, specs/connections
 
 import ./fitting { rule_due, rule_for }
 import ./lineup { Lineup, stretch_at }
@@ -38,11 +38,6 @@ pub fn find_attempts(rules: Rulebook, routine: [Element]) -> List<Attempt> {
 
   // No bonus is earned across a pause, an unrecognized element, choreography or another element.
   claim every attempt in result {
-    (attempt.outcome is :broken(_))
-      != is_performed(routine, attempt.connection.skills, attempt.start)
-  }
-
-  claim every attempt in result {
     has_right_bonus(rules, attempt) and is_true_attempt(rules, routine, attempt)
   }
 
@@ -71,7 +66,7 @@ pub fn find_attempts(rules: Rulebook, routine: [Element]) -> List<Attempt> {
       }
     }
 
-    attempts.append(attempts_at(rules, routine, lineup, connection))
+    attempts.append(scan(rules, routine, lineup, :listed(connection)))
   }
 
   for size in 0..routine.size + 1 {
@@ -94,7 +89,7 @@ pub fn find_attempts(rules: Rulebook, routine: [Element]) -> List<Attempt> {
     }
 
     if rules.connection_rules.any(rule => rule.steps.size == size) {
-      attempts.append(rule_attempts(rules, routine, lineup, size))
+      attempts.append(scan(rules, routine, lineup, :ruled(size)))
     }
   }
 
@@ -102,106 +97,122 @@ pub fn find_attempts(rules: Rulebook, routine: [Element]) -> List<Attempt> {
   attempts
 }
 
-fn attempts_at(
-  rules: Rulebook,
-  routine: [Element],
-  lineup: Lineup,
-  connection: Connection,
-) -> List<Attempt> {
-  proved require lineup.is_of(rules, routine) and rules.connections.has(connection)
-  claim bonuses_earned(result) == due(
-    connection,
-    rules.connections_pay,
-    times_performed(routine, connection.skills, routine.size),
-  )
-  claim every attempt in result {
-    (attempt.outcome is :broken(_))
-      != is_performed(routine, attempt.connection.skills, attempt.start)
+// What one scan looks for: a listed connection, or the stretches of one size that get a rule.
+type Target = listed(read Connection) | ruled(size: Size)
+
+// The bonus that a stretch can earn, and the name of the rule that offers it, if one does.
+data Offer { bonus: Value, rule: Str? }
+
+fn Target.size(self) -> Size {
+  match self {
+    :listed(connection) => connection.skills.size
+    :ruled(size) => size
   }
-
-  claim every attempt in result {
-    attempt.rule is none
-      and attempt.connection == connection
-      and is_true_attempt(rules, routine, attempt)
-  }
-
-  claim lists_every_attempt(rules, result, routine, connection)
-  claim result.all_distinct(attempt => attempt.start)
-
-  pay = rules.connections_pay
-  size = connection.skills.size
-  var attempts = List<Attempt>(), first_earned: Size? = none
-  for start in 0..routine.size {
-    spec times = times_performed(routine, connection.skills, start)
-
-    // What's been earned so far is what the performances so far are due.
-    invariant bonuses_earned(attempts) == due(connection, pay, times)
-    invariant (first_earned is none) == (times == 0)
-    invariant every attempt in attempts { attempt.start < start }
-    invariant match first_earned {
-      some(first) => first < start and is_first_performance(routine, connection.skills, first)
-      none => every earlier in 0..start { not is_performed(routine, connection.skills, earlier) }
-    }
-
-    if lineup.stretch(start, size) != connection.skills[..] { continue }
-    outcome = judge(first_break(rules, routine, start, start + size), pay, first_earned)
-    if outcome is :earned { first_earned = first_earned else start }
-    prove (outcome is :broken(_)) != is_performed(routine, connection.skills, start)
-    attempts.push(Attempt { connection, start, outcome })
-  }
-
-  attempts
 }
 
-// The attempts at the stretches of this size that get a rule.
-fn rule_attempts(rules: Rulebook, routine: [Element], lineup: Lineup, size: Size) -> List<Attempt> {
-  proved require lineup.is_of(rules, routine) and size >= 2
-  claim bonuses_earned(result) == stretches_due(rules, routine, size)
+// There's no offer if these skills aren't what the scan looks for.
+fn Target.offer(self, rules: Rulebook, skills: [Text]) -> Offer? {
+  match self {
+    :listed(connection) => if connection.skills == skills {
+      Offer { bonus: connection.bonus, rule: none }
+    } else {
+      none
+    }
+    :ruled(_) => {
+      rule = try rule_for(rules, skills)
+      Offer { bonus: rule.bonus, rule: rule.name }
+    }
+  }
+}
+
+// The attempts at one target, in the order that they start.
+fn scan(rules: Rulebook, routine: [Element], lineup: Lineup, target: Target) -> List<Attempt> {
+  proved require lineup.is_of(rules, routine) and target.is_in(rules)
+  claim bonuses_earned(result) == target.due_before(rules, routine, routine.size)
   claim every attempt in result {
-    attempt.rule is not none
-      and attempt.connection.skills.size == size
+    target.covers(attempt)
       and has_right_bonus(rules, attempt)
       and is_true_attempt(rules, routine, attempt)
   }
 
-  claim lists_every_stretch(rules, result, routine, size)
+  claim every start in 0..routine.size {
+    if target.is_at(rules, routine, start) {
+      any attempt in result { attempt.start == start }
+    }
+  }
+
   claim result.all_distinct(attempt => attempt.start)
 
-  var attempts = List<Attempt>(), first_earned = Map<List<Text>, Size>()
-  for start in 0..routine.size - size + 1 {
-    invariant bonuses_earned(attempts)
-      == range_list(0, start).sum(earlier => stretch_due(rules, routine, earlier, size))
-    invariant every attempt in attempts { attempt.start < start }
+  size = target.size()
+  var attempts = List<Attempt>(), first_earned = Map<[Text], Size>()
+  for start in 0..routine.size {
+    invariant bonuses_earned(attempts) == target.due_before(rules, routine, start)
+    invariant every attempt in attempts {
+      attempt.start < start
+        and target.covers(attempt)
+        and has_right_bonus(rules, attempt)
+        and is_true_attempt(rules, routine, attempt)
+    }
+
+    invariant every earlier in 0..start {
+      if target.is_at(rules, routine, earlier) {
+        any attempt in attempts { attempt.start == earlier }
+      }
+    }
+
     invariant every skills, first in first_earned {
       first < start and is_first_performance(routine, skills, first)
     }
 
     invariant every earlier in 0..start {
-      if stretch_at(rules, routine, earlier, size) is some(skills)
-          and rule_at(rules, routine, earlier, size) is not none
+      if target.is_at(rules, routine, earlier)
+          and stretch_at(rules, routine, earlier, size) is some(skills)
           and is_performed(routine, skills, earlier) {
         first_earned.has(skills)
       }
     }
 
+    proof due_at_one_more(rules, routine, target, start)
     skills = lineup.stretch(start, size) else continue
-    rule = rule_for(rules, skills) else continue
+    offer = target.offer(rules, skills) else continue
+    prove target.is_at(rules, routine, start)
     first = first_earned.get(skills)
-    cause = first_break(rules, routine, start, start + size)
-    prove (cause is none) == is_performed(routine, skills, start)
-    outcome = judge(cause, rules.connections_pay, first)
+    proof found_wherever_performed(rules, routine, target, start)
+    outcome = judge(rules, routine, skills, start, first)
     if outcome is :earned and first is none { first_earned[skills] = start }
-    connection = Connection { skills, bonus: rule.bonus }
-    attempts.push(Attempt { connection, start, outcome, rule: rule.name })
+    connection = Connection { skills, bonus: offer.bonus }
+    attempts.push(Attempt { connection, start, outcome, rule: offer.rule })
   }
 
   attempts
 }
 
 // `first_earned` is where the same skills first earned their bonus, if they have.
-fn judge(broken_by: Break?, pay: ConnectionsPay, first_earned: Size?) -> Outcome {
-  if broken_by is some(cause) { return :broken(cause) }
-  if pay is :once and first_earned is some(first) { :repeat(first) } else { :earned }
+fn judge(
+  rules: Rulebook,
+  routine: [Element],
+  skills: [Text],
+  start: Size,
+  first_earned: Size?,
+) -> Outcome {
+  proved require skills.size > 0 and is_attempted(rules, routine, skills, start)
+  proved require every name in skills { rules.skills.has(name) }
+  proved require match first_earned {
+    some(first) => first < start and is_first_performance(routine, skills, first)
+    none => every earlier in 0..start { not is_performed(routine, skills, earlier) }
+  }
+
+  claim is_true_outcome(rules, routine, skills, start, result)
+
+  if first_break(rules, routine, start, start + skills.size) is some(cause) {
+    return :broken(cause)
+  }
+
+  if rules.connections_pay is :once and first_earned is some(first) {
+    :repeat(first)
+  } else {
+    :earned
+  }
 }
 
 // A stretch of n elements takes up more than n rows only if choreography breaks it, so its first

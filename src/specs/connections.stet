@@ -50,13 +50,23 @@ spec fn is_first_break(
     }
 }
 
-// The connection's skills are where the attempt says, and its outcome is the right one.
-pub spec fn is_true_attempt(rules: Rulebook, routine: [Element], attempt: Attempt) -> Bool {
-  skills = attempt.connection.skills
-  start = attempt.start
-  is_attempted(rules, routine, skills, start) and match attempt.outcome {
-    :earned => is_performed(routine, skills, start)
-      and (rules.connections_pay is :every_time or is_first_performance(routine, skills, start))
+// These skills earn their bonus at `start`.
+spec fn is_paid(rules: Rulebook, routine: [Element], skills: [Text], start: Int) -> Bool {
+  match rules.connections_pay {
+    :once => is_first_performance(routine, skills, start)
+    :every_time => is_performed(routine, skills, start)
+  }
+}
+
+spec fn is_true_outcome(
+  rules: Rulebook,
+  routine: [Element],
+  skills: [Text],
+  start: Int,
+  outcome: Outcome,
+) -> Bool {
+  match outcome {
+    :earned => is_paid(rules, routine, skills, start)
     :repeat(first) => is_performed(routine, skills, start)
       and rules.connections_pay is :once
       and first < start
@@ -64,6 +74,12 @@ pub spec fn is_true_attempt(rules: Rulebook, routine: [Element], attempt: Attemp
     :broken(cause) => not is_performed(routine, skills, start)
       and is_first_break(rules, routine, start, start + skills.size, cause)
   }
+}
+
+// The connection's skills are where the attempt says, and its outcome is the right one.
+pub spec fn is_true_attempt(rules: Rulebook, routine: [Element], attempt: Attempt) -> Bool {
+  is_attempted(rules, routine, attempt.connection.skills, attempt.start)
+    and is_true_outcome(rules, routine, attempt.connection.skills, attempt.start, attempt.outcome)
 }
 
 // There's an attempt wherever the connection's skills have consecutive numbers.
@@ -109,7 +125,7 @@ pub spec fn lists_every_stretch(
   routine: [Element],
   size: Int,
 ) -> Bool {
-  every start in 0..routine.size - size + 1 {
+  every start in 0..routine.size {
     if rule_at(rules, routine, start, size) is not none {
       any attempt in attempts {
         attempt.rule is not none
@@ -155,16 +171,11 @@ spec fn due(connection: Connection, pay: ConnectionsPay, times: Int) -> Int {
 spec fn stretch_due(rules: Rulebook, routine: [Element], start: Int, size: Int) -> Int {
   skills = stretch_at(rules, routine, start, size) else return 0
   rule = rule_at(rules, routine, start, size) else return 0
-  is_paid = match rules.connections_pay {
-    :once => is_first_performance(routine, skills, start)
-    :every_time => is_performed(routine, skills, start)
-  }
-
-  if is_paid { rule.bonus.units } else { 0 }
+  if is_paid(rules, routine, skills, start) { rule.bonus.units } else { 0 }
 }
 
 spec fn stretches_due(rules: Rulebook, routine: [Element], size: Int) -> Int {
-  range_list(0, routine.size - size + 1).sum(start => stretch_due(rules, routine, start, size))
+  range_list(0, routine.size).sum(start => stretch_due(rules, routine, start, size))
 }
 
 // All the bonuses that the routine is owed, in thousandths.
