@@ -1,4 +1,5 @@
 // Decides which of a routine's elements count, and why the others don't.
+import ./numbering { Numbering }
 import ./routine { Element }
 import ./rulebook { Rulebook, Skill }
 import ./selection {
@@ -151,8 +152,9 @@ pub fn check_names(rules: Rulebook, routine: [Element]) {
     }
 
     if row.is_recognized {
-      number = routine[..position].count(earlier => not rules.choreography.has(earlier.skill)) + 1
-      fail UnknownSkill { position, number, skill: row.skill }
+      numbering =
+        Numbering(routine[..position + 1], other => not rules.choreography.has(other.skill))
+      fail UnknownSkill { position, number: numbering.number(position), skill: row.skill }
     }
   }
 }

@@ -1,12 +1,12 @@
 // A routine's elements as the coach numbers them, with the choreography left out.
+import ./numbering { Numbering }
 import ./routine { Element }
 import ./rulebook { Rulebook }
 
 pub type Lineup {
   // The name of each element, in order.
   skills: List<Text>,
-  // For each row of the routine, where it is in `skills`, or none if it's choreography.
-  places: List<Size?>,
+  numbering: Numbering,
 }
 
 spec fn skills_in(rules: Rulebook, rows: [Element]) -> [Text] {
@@ -56,7 +56,7 @@ proof fn splits_around(rules: Rulebook, routine: [Element], start: Int, end: Int
 }
 
 pub spec fn Lineup.is_of(self, rules: Rulebook, routine: [Element]) -> Bool {
-  @places.size == routine.size and every start in 0..routine.size {
+  @numbering.counts.size == routine.size + 1 and every start in 0..routine.size {
     every size: Size {
       @stretch(start, size) == stretch_at(rules, routine, start, size)
     }
@@ -66,32 +66,28 @@ pub spec fn Lineup.is_of(self, rules: Rulebook, routine: [Element]) -> Bool {
 pub fn Lineup.new(rules: Rulebook, routine: [Element]) -> Lineup {
   claim result.is_of(rules, routine)
 
-  var skills = List<Text>(), places = List<Size?>()
-  for position, row in routine {
-    invariant skills == skills_in(rules, routine[..position]) and places.size == position
-    invariant every earlier, place in places {
-      if rules.choreography.has(routine[earlier].skill) {
-        place is none
-      } else {
-        place is some(at) and at == skills_in(rules, routine[..earlier]).size
-      }
-    }
-
-    if rules.choreography.has(row.skill) {
-      places.push(none)
-    } else {
-      places.push(skills.size)
-      skills.push(row.skill)
-    }
+  numbering = Numbering(routine, row => not rules.choreography.has(row.skill))
+  prove every position, row in routine {
+    numbering.counts[position] == skills_in(rules, routine[..position]).size
+      and numbering.counts[position + 1]
+        == numbering.counts[position] + if rules.choreography.has(row.skill) { 0 } else { 1 }
   }
 
-  Lineup { skills, places }
+  var skills = List<Text>()
+  for position, row in routine {
+    invariant skills == skills_in(rules, routine[..position])
+
+    if numbering.is_element(position) { skills.push(row.skill) }
+  }
+
+  Lineup { skills, numbering }
 }
 
 // There's no stretch from a row of choreography, or if too few elements are left.
 pub fn Lineup.stretch(self, start: Size, size: Size) -> [Text]? {
-  proved require start < @places.size
+  proved require start + 1 < @numbering.counts.size
 
-  first = try @places[start]
+  if not @numbering.is_element(start) { return none }
+  first = @numbering.number(start) - 1
   if first + size <= @skills.size { @skills[first..first + size] } else { none }
 }

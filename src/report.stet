@@ -2,6 +2,7 @@
 import unicode
 import ./connections { Attempt, Outcome }
 import ./elements { Verdict }
+import ./numbering { Numbering }
 import ./routine { Element }
 import ./rulebook { Rulebook }
 import ./scoring { Score }
@@ -15,14 +16,14 @@ pub fn render(rules: Rulebook, routine: [Element], score: Score) -> Text {
       or rules.choreography.has(element.skill)
   )
 
-  numbers = element_numbers(score.verdicts)
+  numbering = Numbering(score.verdicts, verdict => verdict is not :choreography)
   var sections = List<Text>()
   if score.verdicts.any(verdict => verdict is not :choreography) {
-    rows = element_rows(rules, routine, score, numbers)
+    rows = element_rows(rules, routine, score, numbering)
     sections.push(unicode.format_table(rows, [:right, :left, :left, :right]))
   }
 
-  if not score.attempts.is_empty() { sections.push(connection_table(score, numbers)) }
+  if not score.attempts.is_empty() { sections.push(connection_table(score, numbering)) }
   sections.push(totals(score))
   sections.join("\n")
 }
@@ -31,36 +32,22 @@ spec fn elements_in(verdicts: [Verdict]) -> Int {
   verdicts.count(verdict => verdict is not :choreography)
 }
 
-// For each position, how many elements there are up to and including it. That's an element's
-// number.
-fn element_numbers(verdicts: [Verdict]) -> List<Size> {
-  claim result.size == verdicts.size
-  claim every position, number in result { number == elements_in(verdicts[..position + 1]) }
-
-  var numbers = List<Size>(), elements_so_far = 0
-  for verdict in verdicts {
-    if verdict is not :choreography { elements_so_far += 1 }
-    numbers.push(elements_so_far)
-  }
-
-  numbers
-}
-
 fn element_rows(
   rules: Rulebook,
   routine: [Element],
   score: Score,
-  numbers: [Size],
+  numbering: Numbering,
 ) -> List<List<Text>> {
-  proved require score.verdicts.size == routine.size and numbers.size == routine.size
-  proved require every position, number in numbers {
-    number == elements_in(score.verdicts[..position + 1])
+  proved require score.verdicts.size == routine.size and numbering.counts.size == routine.size + 1
+  proved require every end, count in numbering.counts {
+    count == elements_in(score.verdicts[..end])
   }
 
   // Below the heading there's a row for each element and no other, and its number leads to it.
   claim result.size == 1 + elements_in(score.verdicts)
   claim every position, element in routine {
-    score.verdicts[position] is :choreography or is_row_for(result, numbers[position], element)
+    score.verdicts[position] is :choreography
+      or is_row_for(result, numbering.number(position), element)
   }
 
   var rows: List<List<Text>> = [["#", "Element", "Group", "Value", "Result"]]
@@ -68,7 +55,7 @@ fn element_rows(
     invariant rows.size == 1 + elements_in(score.verdicts[..position])
     invariant every earlier in 0..position {
       score.verdicts[earlier] is :choreography
-        or is_row_for(rows, numbers[earlier], routine[earlier])
+        or is_row_for(rows, numbering.number(earlier), routine[earlier])
     }
 
     // An unrecognized element needn't be in the table.
@@ -77,8 +64,8 @@ fn element_rows(
       none => ("-", "-")
     }
 
-    result = verdict_text(score.verdicts[position], group, numbers) else continue
-    rows.push(["{numbers[position]}", element.skill, group, value, result])
+    result = verdict_text(score.verdicts[position], group, numbering) else continue
+    rows.push(["{numbering.number(position)}", element.skill, group, value, result])
   }
 
   rows
@@ -93,11 +80,11 @@ spec fn is_row_for(rows: [List<Text>], number: Size, element: Element) -> Bool {
 }
 
 // Choreography has no line, and so no text.
-fn verdict_text(verdict: Verdict, group: Str, numbers: [Size]) -> Text? {
+fn verdict_text(verdict: Verdict, group: Str, numbering: Numbering) -> Text? {
   match verdict {
     :counted => "counted"
     :unrecognized => "not counted: not recognized"
-    :repeat(first) => "not counted: repeats element {numbers[first]}"
+    :repeat(first) => "not counted: repeats element {numbering.number(first)}"
     :group_full => "not counted: squeezed out by the {group} group's cap"
     :routine_full => "not counted: squeezed out by the overall cap"
     :choreography => none
@@ -106,24 +93,24 @@ fn verdict_text(verdict: Verdict, group: Str, numbers: [Size]) -> Text? {
 
 // Whatever the coach names a group, its cap can't be mistaken for another reason.
 claim every group: Text {
-  every numbers: List<Size> {
+  every numbering: Numbering {
     every other: Verdict {
-      if verdict_text(other, group, numbers) returns text
-          and verdict_text(:group_full, group, numbers) returns cap_text {
+      if verdict_text(other, group, numbering) returns text
+          and verdict_text(:group_full, group, numbering) returns cap_text {
         other is :group_full or text != cap_text
       }
     }
   }
 }
 
-fn connection_table(score: Score, numbers: [Size]) -> Text {
+fn connection_table(score: Score, numbering: Numbering) -> Text {
   var rows: List<List<Text>> = [["#", "Connection", "Bonus", "Result"]]
   for attempt in score.attempts {
     connection = attempt.connection
     size = connection.skills.size
-    result = outcome_text(attempt.outcome, size, numbers)
+    result = outcome_text(attempt.outcome, size, numbering)
     rows.push([
-      span(attempt.start, size, numbers),
+      span(attempt.start, size, numbering),
       attempt_name(attempt),
       "{connection.bonus}",
       result,
@@ -138,18 +125,21 @@ fn attempt_name(attempt: Attempt) -> Text {
   if attempt.rule is some(rule) { "{skills} ({rule})" } else { skills }
 }
 
-fn outcome_text(outcome: Outcome, size: Size, numbers: [Size]) -> Text {
+fn outcome_text(outcome: Outcome, size: Size, numbering: Numbering) -> Text {
   match outcome {
     :earned => "earned"
-    :repeat(first) => "not earned: already earned at {span(first, size, numbers)}"
-    :broken(:pause(after)) => "not earned: pause after element {numbers[after]}"
-    :broken(:choreography(after)) => "not earned: choreography after element {numbers[after]}"
-    :broken(:unrecognized(position)) => "not earned: element {numbers[position]} not recognized"
+    :repeat(first) => "not earned: already earned at {span(first, size, numbering)}"
+    :broken(:pause(after)) => "not earned: pause after element {numbering.number(after)}"
+    :broken(:choreography(after)) =>
+      "not earned: choreography after element {numbering.number(after)}"
+    :broken(:unrecognized(position)) =>
+      "not earned: element {numbering.number(position)} not recognized"
   }
 }
 
-fn span(start: Size, size: Size, numbers: [Size]) -> Text {
-  "{numbers[start]}-{numbers[start] + size - 1}"
+fn span(start: Size, size: Size, numbering: Numbering) -> Text {
+  first = numbering.number(start)
+  "{first}-{first + size - 1}"
 }
 
 fn totals(score: Score) -> Text {
