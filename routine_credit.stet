@@ -6,6 +6,7 @@ import csv
 import json
 import ./src/connections
 import ./src/elements
+import ./src/names
 import ./src/report
 import ./src/routine
 import ./src/routine_file
@@ -35,8 +36,8 @@ pub type Break = connections.Break
 // The failures.
 pub type RulebookError = rulebook.RulebookError
 pub type RowInCell = routine_file.RowInCell
-pub type UnknownSkill = elements.UnknownSkill
-pub type MisspelledChoreography = elements.MisspelledChoreography
+pub type UnknownSkill = names.UnknownSkill
+pub type MisspelledChoreography = names.MisspelledChoreography
 pub type TooLarge = scoring.TooLarge
 
 pub fn score(rules: Rulebook, performed: [Element]) -> Score

@@ -3,9 +3,9 @@ import ./connections {
   Attempt, are_in_order, bonuses_due, bonuses_earned, has_right_bonus, is_true_attempt,
   lists_every_attempt, lists_every_stretch,
 }
-import ./elements {
-  MisspelledChoreography, UnknownSkill, Verdict, could_count, has_wrong_name, is_first_misspelled,
-  is_first_unknown, is_true_verdict, ties_go_to_first,
+import ./elements { Verdict, could_count, is_true_verdict, ties_go_to_first }
+import ./names {
+  MisspelledChoreography, UnknownSkill, has_wrong_name, is_first_misspelled, is_first_unknown,
 }
 import ./routine { Element }
 import ./rulebook { Points, Rulebook, Skill }
@@ -148,7 +148,7 @@ pub fn score(rules: Rulebook, routine: [Element]) -> Score {
   claim never panics
   claim terminates
 
-  elements.check_names(rules, routine)
+  names.check_names(rules, routine)
   credit = elements.credit(rules, routine)
   attempts = connections.find_attempts(rules, routine)
   element_total = credit.counted.sum(skill => i128(skill.value.units))
