@@ -90,7 +90,7 @@ pub fn credit(rules: Rulebook, routine: [Element]) -> Credit {
     if could_count(rules, routine, other) { worth(other) <= worth(result.counted) }
   }
 
-  // Each element has a verdict, and it's true.
+  // Each row has a verdict, and it's true.
   claim result.verdicts.size == routine.size and every position, verdict in result.verdicts {
     is_true_verdict(rules, routine, result.counted, position, verdict)
   }
@@ -98,60 +98,28 @@ pub fn credit(rules: Rulebook, routine: [Element]) -> Credit {
   claim ties_go_to_first(rules, routine, result.counted)
   claim result.counted.sorted((a, b) => a.value > b.value)
 
-  var first_positions = Map<Text, Size>(), offered = List<Skill>()
-  for position, element in routine {
-    invariant every name, first in first_positions { is_first(routine, first, name) }
-    invariant every skill in offered {
-      rules.skills.get(skill.name) == skill and first_positions.has(skill.name)
-    }
-
-    invariant every name, _ in first_positions {
-      rules.skills.get(name) is some(skill) and offered.has(skill)
-    }
-
-    invariant every earlier in 0..position {
-      if routine[earlier].is_recognized and not rules.choreography.has(routine[earlier].skill) {
-        first_positions.has(routine[earlier].skill)
-      }
-    }
-
-    invariant every _, first in first_positions { first < position }
-    invariant every j, later in offered {
-      every i in 0..j {
-        first_positions[offered[i].name] < first_positions[later.name]
-      }
-    }
-
-    if rules.choreography.has(element.skill) { continue }
-    if not element.is_recognized or first_positions.has(element.skill) { continue }
-    first_positions[element.skill] = position
-    offered.push(rules.skills[element.skill])
-  }
-
-  // Choreography is never a skill, so skipping it passed over no performance of one.
-  prove every position, element in routine {
-    if element.is_recognized and rules.skills.has(element.skill) {
-      first_positions.has(element.skill) and first_positions[element.skill] <= position
-    }
-  }
-
-  chosen = Selection.best(rules, offered)
+  firsts = FirstPerformances(rules, routine)
+  chosen = Selection.best(rules, firsts.skills)
 
   // Skills were offered in the order that they were first recognized, which settles the ties.
-  prove every j, later in offered {
-    every i in 0..j {
-      first_positions[offered[i].name] < first_positions[later.name]
-    }
-  }
-
-  prove every skill in offered {
+  prove every skill in firsts.skills {
     every rival in chosen.skills {
       if not chosen.skills.has(skill) and stands_in_way(rules, chosen.skills, rival, skill) {
-        rival.value > skill.value or first_positions[rival.name] < first_positions[skill.name]
+        rival.value > skill.value or firsts.positions[rival.name] < firsts.positions[skill.name]
       }
     }
   }
 
+  prove every position, row in routine {
+    if row.is_recognized and rules.skills.get(row.skill) is some(skill) {
+      firsts.skills.has(skill)
+        and firsts.positions.has(skill.name)
+        and firsts.positions[skill.name] <= position
+    }
+  }
+
+  prove every rival in chosen.skills { is_first(routine, firsts.positions[rival.name], rival.name) }
+  prove ties_go_to_first(rules, routine, chosen.skills)
   prove every other: List<Skill> {
     if could_count(rules, routine, other) { worth(other) <= worth(chosen.skills) }
   } by {
@@ -159,33 +127,77 @@ pub fn credit(rules: Rulebook, routine: [Element]) -> Credit {
   }
 
   var verdicts = List<Verdict>()
-  for position, element in routine {
+  for position, row in routine {
     invariant verdicts.size == position
     invariant every earlier, verdict in verdicts {
       is_true_verdict(rules, routine, chosen.skills, earlier, verdict)
     }
 
-    verdicts.push(
-      if rules.choreography.has(element.skill) {
-        :choreography
-      } else if not element.is_recognized {
-        :unrecognized
-      } else if first_positions[element.skill] != position {
-        :repeat(first_positions[element.skill])
-      } else {
-        first_verdict(rules, chosen, rules.skills[element.skill])
-      }
-    )
+    verdicts.push(verdict_on(rules, firsts, chosen, position, row))
   }
 
   Credit { verdicts, counted: chosen.skills }
 }
 
-// The verdict on a skill's first recognized performance. If both caps are full, the group's is
-// named, since raising the overall cap wouldn't help.
-fn first_verdict(rules: Rulebook, chosen: Selection, skill: Skill) -> Verdict {
-  proved require rules.group_caps.has(skill.group)
+// If both caps are full, the group's is named, since raising the overall cap wouldn't help.
+fn verdict_on(
+  rules: Rulebook,
+  firsts: FirstPerformances,
+  chosen: Selection,
+  position: Size,
+  row: Element,
+) -> Verdict {
+  if rules.choreography.has(row.skill) { return :choreography }
+  if not row.is_recognized { return :unrecognized }
+  first = firsts.positions[row.skill]
+  if first != position { return :repeat(first) }
+  if chosen.has(row.skill) { return :counted }
+  group = rules.skills[row.skill].group
+  if chosen.is_group_full(rules, group) { :group_full } else { :routine_full }
+}
 
-  if chosen.has(skill.name) { return :counted }
-  if chosen.is_group_full(rules, skill.group) { :group_full } else { :routine_full }
+// Each skill's first recognized performance, which is the only one that can count.
+type FirstPerformances {
+  // In the order performed.
+  skills: List<Skill>,
+  positions: Map<Str, Size>,
+}
+
+fn FirstPerformances.new(rules: Rulebook, routine: [Element]) -> FirstPerformances {
+  claim result.are_of(rules, routine, routine.size)
+
+  var firsts = FirstPerformances { skills: [], positions: Map() }
+  for position, row in routine {
+    invariant firsts.are_of(rules, routine, position)
+
+    if not row.is_recognized or firsts.positions.has(row.skill) { continue }
+
+    // Choreography is never in the table of skills.
+    skill = rules.skills.get(row.skill) else continue
+    firsts.positions[row.skill] = position
+    firsts.skills.push(skill)
+  }
+
+  firsts
+}
+
+// These are all the first performances in the rows before `end`, in order.
+spec fn FirstPerformances.are_of(self, rules: Rulebook, routine: [Element], end: Int) -> Bool {
+  0 <= end <= routine.size
+    and (every name, first in @positions {
+      first < end
+        and is_first(routine, first, name)
+        and rules.skills.get(name) is some(skill)
+        and @skills.has(skill)
+    })
+    and (every position in 0..end {
+      row = routine[position]
+      if row.is_recognized and rules.skills.has(row.skill) { @positions.has(row.skill) }
+    })
+    and (every skill in @skills {
+      rules.skills.get(skill.name) == skill and @positions.has(skill.name)
+    })
+    and every j, later in @skills {
+      every i in 0..j { @positions[@skills[i].name] < @positions[later.name] }
+    }
 }
