@@ -1,5 +1,6 @@
 // The coach's tables. A mistake in them is refused as they're built, so scoring can trust them.
 import unicode
+import ./name_index { NameIndex }
 import ./spelling { spelling_key }
 
 // Scores are kept exactly, to the thousandth that judges publish.
@@ -37,11 +38,11 @@ pub type Rulebook {
   pub readonly connection_rules: List<ConnectionRule> = [],
   // The names of a routine's rows that aren't elements, such as "pose".
   pub readonly choreography: Set<Text> = Set(),
-  group_name_keys: Set<Text> = Set(),
-  skill_name_keys: Set<Text> = Set(),
+  group_names: NameIndex = NameIndex(),
+  skill_names: NameIndex = NameIndex(),
+  rule_names: NameIndex = NameIndex(),
+  choreography_names: NameIndex = NameIndex(),
   connected_skills: Set<List<Text>> = Set(),
-  rule_name_keys: Set<Text> = Set(),
-  choreography_by_key: Map<Text, Text> = Map(),
 }
   claim every name, skill in @skills { skill.name == name }
 
@@ -77,25 +78,16 @@ pub type Rulebook {
     every other in @choreography { name == other or spelling_key(name) != spelling_key(other) }
   }
 
-  // The five private fields are only indexes of the tables.
-  claim every name, _ in @group_caps { @group_name_keys.has(spelling_key(name)) }
-  claim every key in @group_name_keys {
-    any name, _ in @group_caps { spelling_key(name) == key }
+  // The private fields are only indexes of the tables.
+  claim every name: Text {
+    @group_names.lists(name) == @group_caps.has(name)
+      and @skill_names.lists(name) == @skills.has(name)
+      and @rule_names.lists(name) == @connection_rules.any(rule => rule.name == name)
+      and @choreography_names.lists(name) == @choreography.has(name)
   }
-  claim every name, _ in @skills { @skill_name_keys.has(spelling_key(name)) }
-  claim every key in @skill_name_keys {
-    any name, _ in @skills { spelling_key(name) == key }
-  }
+
   claim every skills: List<Text> {
     @connected_skills.has(skills) == @connections.any(connection => connection.skills == skills)
-  }
-  claim every rule in @connection_rules { @rule_name_keys.has(spelling_key(rule.name)) }
-  claim every key in @rule_name_keys {
-    any rule in @connection_rules { spelling_key(rule.name) == key }
-  }
-  claim every name in @choreography { @choreography_by_key.has(spelling_key(name)) }
-  claim every key, name in @choreography_by_key {
-    @choreography.has(name) and spelling_key(name) == key
   }
 
 pub type RulebookError =
@@ -171,16 +163,12 @@ pub fn Rulebook.add_group(edit self, name: Str, cap: Cap) fails RulebookError {
     other == name or @group_caps.get(other) == (old @group_caps).get(other)
   }
 
-  claim identical(self, Rulebook {
-    ..old self,
-    group_caps: @group_caps,
-    group_name_keys: @group_name_keys,
-  })
+  claim identical(self, Rulebook { ..old self, group_caps: @group_caps, group_names: @group_names })
 
   key = spelling_key(name)
-  if @group_name_keys.has(key) { fail RulebookError.duplicate_group(name) }
+  if @group_names.is_taken(key) { fail RulebookError.duplicate_group(name) }
 
-  @group_name_keys.add(key)
+  @group_names.add(key, name)
   @group_caps[name] = cap
 }
 
@@ -201,19 +189,21 @@ pub fn Rulebook.add_skill(edit self, take skill: Skill) fails RulebookError {
     other == skill.name or @skills.get(other) == (old @skills).get(other)
   }
 
-  claim identical(self, Rulebook { ..old self, skills: @skills, skill_name_keys: @skill_name_keys })
+  claim identical(self, Rulebook { ..old self, skills: @skills, skill_names: @skill_names })
 
   // "Back tuck" beside "back tuck" would let one skill earn its value under each spelling.
   key = spelling_key(skill.name)
   if key.is_empty() { fail RulebookError.blank_skill_name }
-  if @skill_name_keys.has(key) { fail RulebookError.duplicate_skill(skill.name) }
-  if @choreography_by_key.has(key) { fail RulebookError.both_skill_and_choreography(skill.name) }
+  if @skill_names.is_taken(key) { fail RulebookError.duplicate_skill(skill.name) }
+  if @choreography_names.is_taken(key) {
+    fail RulebookError.both_skill_and_choreography(skill.name)
+  }
 
   // A routine file's cells are trimmed, so it could never name such a skill.
   if unicode.trim(skill.name) != skill.name { fail RulebookError.padded_skill_name(skill.name) }
   if not @group_caps.has(skill.group) { fail RulebookError.unknown_group(skill.name, skill.group) }
 
-  @skill_name_keys.add(key)
+  @skill_names.add(key, skill.name)
   @skills[skill.name] = skill
 }
 
@@ -261,12 +251,12 @@ pub fn Rulebook.add_connection_rule(edit self, take rule: ConnectionRule) fails 
   claim identical(self, Rulebook {
     ..old self,
     connection_rules: @connection_rules,
-    rule_name_keys: @rule_name_keys,
+    rule_names: @rule_names,
   })
 
   key = spelling_key(rule.name)
   if key.is_empty() { fail RulebookError.blank_rule_name }
-  if @rule_name_keys.has(key) { fail RulebookError.duplicate_rule(rule.name) }
+  if @rule_names.is_taken(key) { fail RulebookError.duplicate_rule(rule.name) }
   if rule.steps.size < 2 { fail RulebookError.short_rule(rule.name) }
   for step in rule.steps {
     if step.skill is some(skill) and not @skills.has(skill) {
@@ -282,7 +272,7 @@ pub fn Rulebook.add_connection_rule(edit self, take rule: ConnectionRule) fails 
     }
   }
 
-  @rule_name_keys.add(key)
+  @rule_names.add(key, rule.name)
   @connection_rules.push(rule)
 }
 
@@ -302,16 +292,16 @@ pub fn Rulebook.add_choreography(edit self, name: Str) fails RulebookError {
   claim identical(self, Rulebook {
     ..old self,
     choreography: @choreography,
-    choreography_by_key: @choreography_by_key,
+    choreography_names: @choreography_names,
   })
 
   key = spelling_key(name)
   if key.is_empty() { fail RulebookError.blank_choreography_name }
-  if @choreography_by_key.has(key) { fail RulebookError.duplicate_choreography(name) }
-  if @skill_name_keys.has(key) { fail RulebookError.both_skill_and_choreography(name) }
+  if @choreography_names.is_taken(key) { fail RulebookError.duplicate_choreography(name) }
+  if @skill_names.is_taken(key) { fail RulebookError.both_skill_and_choreography(name) }
   if unicode.trim(name) != name { fail RulebookError.padded_choreography_name(name) }
 
-  @choreography_by_key[key] = name
+  @choreography_names.add(key, name)
   @choreography.add(name)
 }
 
@@ -322,7 +312,7 @@ pub fn Rulebook.choreography_like(self, name: Str) -> Text? {
     none => every listed in @choreography { spelling_key(listed) != spelling_key(name) }
   }
 
-  @choreography_by_key.get(spelling_key(name))
+  @choreography_names.spelling(spelling_key(name))
 }
 
 pub fn Rulebook.lists_connection(self, skills: [Text]) -> Bool { @connected_skills.has(skills) }
