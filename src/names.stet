@@ -77,6 +77,10 @@ pub fn check_names(rules: Rulebook, routine: [Element]) {
     if row.is_recognized {
       numbering =
         Numbering(routine[..position + 1], other => not rules.choreography.has(other.skill))
+      prove numbering.number(position)
+        == routine[..position].count(other => not rules.choreography.has(other.skill)) + 1
+      prove routine[..position].count(other => not rules.choreography.has(other.skill))
+        == position - routine[..position].count(other => rules.choreography.has(other.skill))
       fail UnknownSkill { position, number: numbering.number(position), skill: row.skill }
     }
   }
