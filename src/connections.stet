@@ -125,8 +125,20 @@ fn Target.offer(self, rules: Rulebook, skills: [Text]) -> Offer? {
   }
 }
 
-// The attempts at one target, in the order that they start.
-fn scan(rules: Rulebook, routine: [Element], lineup: Lineup, target: Target) -> List<Attempt> {
+// What tells a repeat from a new connection. A listed one always has the same skills, so it's
+// spared the cost of hashing them.
+fn Target.repeat_key(self, skills: [Text]) -> [Text] {
+  if self is :listed(_) { skills[..0] } else { skills }
+}
+
+// The attempts at one target, in the order that they start. This is inline so that the loop needn't
+// ask at each row which kind of target it has.
+inline fn scan(
+  rules: Rulebook,
+  routine: [Element],
+  lineup: Lineup,
+  target: Target,
+) -> List<Attempt> {
   proved require lineup.is_of(rules, routine) and target.is_in(rules)
   claim bonuses_earned(result) == target.due_before(rules, routine, routine.size)
   claim every attempt in result {
@@ -160,15 +172,15 @@ fn scan(rules: Rulebook, routine: [Element], lineup: Lineup, target: Target) -> 
       }
     }
 
-    invariant every skills, first in first_earned {
-      first < start and is_first_performance(routine, skills, first)
+    invariant every key, first in first_earned {
+      first < start and is_first_performance(routine, target.skills_for(key), first)
     }
 
     invariant every earlier in 0..start {
       if target.is_at(rules, routine, earlier)
           and stretch_at(rules, routine, earlier, size) is some(skills)
           and is_performed(routine, skills, earlier) {
-        first_earned.has(skills)
+        first_earned.has(target.repeat_key(skills))
       }
     }
 
@@ -176,10 +188,11 @@ fn scan(rules: Rulebook, routine: [Element], lineup: Lineup, target: Target) -> 
     skills = lineup.stretch(start, size) else continue
     offer = target.offer(rules, skills) else continue
     prove target.is_at(rules, routine, start)
-    first = first_earned.get(skills)
+    key = target.repeat_key(skills)
+    first = first_earned.get(key)
     proof found_wherever_performed(rules, routine, target, start)
     outcome = judge(rules, routine, skills, start, first)
-    if outcome is :earned and first is none { first_earned[skills] = start }
+    if outcome is :earned and first is none { first_earned[key] = start }
     connection = Connection { skills, bonus: offer.bonus }
     attempts.push(Attempt { connection, start, outcome, rule: offer.rule })
   }

@@ -20,6 +20,8 @@ pub fn Numbering.new<Row>(rows: [Row], is_element: fn(Row) -> Bool) -> Numbering
 }
 
 pub fn Numbering.is_element(self, position: Size) -> Bool {
+  proved require position + 1 < @counts.size
+
   @counts[position] < @counts[position + 1]
 }
 

@@ -15,6 +15,11 @@ spec fn Target.covers(self, attempt: Attempt) -> Bool {
   }
 }
 
+// The skills that a `repeat_key` stands for.
+spec fn Target.skills_for(self, key: [Text]) -> [Text] {
+  if self is :listed(connection) { connection.skills } else { key }
+}
+
 // What the target's stretches that start before `end` are owed, in thousandths.
 spec fn Target.due_before(self, rules: Rulebook, routine: [Element], end: Int) -> Int {
   match self {
