@@ -1,11 +1,11 @@
 // These tests run the real main on a simulated machine.
 import server/scenarios { CommandResult, run_command, start_command, write_file }
+import ./command/files { Group, RulesFile, beam_groups, handspring_layout, headings, routine_csv }
 import ./model { Move, Phrase, World }
-import ./rulebook { Cap, ConnectionRule, Step }
+import ./rulebook { Connection, ConnectionRule, Skill, Step }
 
 const beam: Str = embed "../examples/beam.json"
 const sample: Str = embed "../examples/routine.csv"
-const header = "skill,recognized,flows_into_next\n"
 
 const sample_report = """
   #  Element          Group     Value  Result
@@ -34,6 +34,16 @@ fn with_tool(scene: fn()) {
   scenarios.run(main, autostart: false, files: [("rules", beam), ("routine", sample)], scene)
 }
 
+// Runs the command with these rules in a file, and this routine on standard input.
+fn run_on(rules: Str, routine: Str) -> CommandResult {
+  var result = CommandResult {}
+  scenarios.run(main, autostart: false, files: [("rules", rules)], () => {
+    result = run_command("rules", input: routine)
+  })
+
+  result
+}
+
 fn refusal(exit_code: u8, message: Str) -> CommandResult {
   CommandResult { exit_code, stderr: "difficulty: {message}\n" }
 }
@@ -47,7 +57,7 @@ test "the example is scored, from a file or from standard input" with scenarios 
 
 test "a mistake in the input exits with 1, and prints no score" with scenarios {
   with_tool(() => {
-    expect run_command("rules", input: "{header}layout,yes,no\nlay out,yes,no\n")
+    expect run_command("rules", input: routine_csv(["layout,yes,no", "lay out,yes,no"]))
       == refusal(1, `element 2, "lay out", isn't in the table of skills`)
 
     write_file("twice", beam.replace("ring leap", "layout"))
@@ -57,10 +67,10 @@ test "a mistake in the input exits with 1, and prints no score" with scenarios {
     write_file("huge", beam.replace("0.5", "9000000000000000"))
     expect run_command("huge routine") == refusal(1, "the score is too large to add up")
 
-    expect run_command("rules", input: "{header}layout,,no\n")
+    expect run_command("rules", input: routine_csv(["layout,,no"]))
       == refusal(1, "in the routine: recognized: is empty, but must be true or false, on line 2")
 
-    write_file("latin1", concat([header, [u8(0xe9)], ",no,no\n"]))
+    write_file("latin1", concat([headings, "\n", [u8(0xe9)], ",no,no\n"]))
     expect run_command("rules latin1") == refusal(1, "in the routine: the text isn't UTF-8")
   })
 }
@@ -82,50 +92,16 @@ test "a reader that goes away ends the tool with 141" with scenarios {
   })
 }
 
-// A cap that's none is left out of the file.
-fn cap_field(name: Str, cap: Cap) -> Text {
-  if cap is some(limit) { ", \"{name}\": {limit}" } else { "" }
-}
-
-fn step_json(step: Step) -> Text {
-  var fields = List<Text>()
-  if step.skill is some(skill) { fields.push("\"skill\": \"{skill}\"") }
-  if step.group is some(group) { fields.push("\"group\": \"{group}\"") }
-  if step.min_value is some(low) { fields.push("\"min_value\": {low}") }
-  if step.max_value is some(high) { fields.push("\"max_value\": {high}") }
-  "\{{fields.join(", ")}}"
-}
-
-fn rule_json(rule: ConnectionRule) -> Text {
-  steps = rule.steps.map(step_json).join(", ")
-  order = if rule.any_order { `, "any_order": true` } else { "" }
-  "\{\"name\": \"{rule.name}\", \"bonus\": {rule.bonus}, \"steps\": [{steps}]{order}}"
-}
-
-fn rules_json(world: World) -> Text {
-  groups = List.filled_by(4, id => "\{\"name\": \"g{id}\"{cap_field("cap", world.group_caps[id])}}")
-  skills = world.skill_ids().map(
-    id => "\{\"name\": \"{id}\", \"value\": 0.{world.tenths[id]}, \"group\": \"g{world.group_of[id]}\"}"
-  )
-  connections = world.listed_series().map(series => {
-    names = series.skills().map(id => "\"{id}\"").join(", ")
-    "\{\"skills\": [{names}], \"bonus\": 0.{series.tenths}}"
-  })
-
-  listed = world.choreography.map(id => ", \"choreography\": [\"{id}\"]") else ""
-  """
-    \{
-      "groups": [{groups.join(", ")}],
-      "skills": [{skills.join(", ")}],
-      "connections": [{connections.join(", ")}],
-      "connection_rules": [{world.connection_rules().map(rule_json).join(", ")}],
-      "connections_pay": "{world.pay.name}"{cap_field("overall_cap", world.overall)}{listed}
-    }
-    """
-}
-
-fn routine_csv(moves: [Move]) -> Text {
-  header + moves.map(move => "{move.skill},{move.flaw.is_recognized},{move.flaw.flows}\n").join("")
+fn rules_file(world: World) -> RulesFile {
+  RulesFile {
+    groups: List.filled_by(4, id => Group { name: "g{id}", cap: world.group_caps[id] }),
+    skills: world.skill_ids().map(id => world.skill(id)),
+    overall_cap: world.overall,
+    connections_pay: world.pay,
+    connections: world.listed_series().map(series => series.connection()),
+    connection_rules: world.connection_rules(),
+    choreography: if world.choreography is some(id) { ["{id}"] } else { none },
+  }
 }
 
 fn number(sheet: [Size], position: Size) -> Int {
@@ -191,59 +167,35 @@ test "from the files to the report, the command matches a slow model" (
   phrases: [Phrase; 5],
 ) with scenarios {
   moves = world.moves(phrases)
-  with_tool(() => {
-    write_file("rules", rules_json(world))
-    result = run_command("rules", input: routine_csv(moves))
-    expect (result.exit_code, result.stderr) == (0, "")
-    expect result.stdout.lines().map(line => line.words().list().join(" "))
-      == expected_lines(world, moves)
-  })
+  rows = moves.map(move => "{move.skill},{move.flaw.is_recognized},{move.flaw.flows}")
+  result = run_on(rules_file(world).json(), routine_csv(rows.map(row => row[..])))
+  expect (result.exit_code, result.stderr) == (0, "")
+  expect result.stdout.lines().map(line => line.words().list().join(" "))
+    == expected_lines(world, moves)
 }
 
-// The beam's eight skills, with no caps but `acro_cap`, and then these fields.
-fn beam_skills_with(fields: Str, acro_cap: Cap = none) -> Text {
-  """
-    \{
-      "groups": [
-        \{"name": "acro"{cap_field("cap", acro_cap)}}, \{"name": "dance"}, \{"name": "dismount"}
-      ],
-      "skills": [
-        \{"name": "back handspring", "value": 0.2, "group": "acro"},
-        \{"name": "back tuck", "value": 0.3, "group": "acro"},
-        \{"name": "front aerial", "value": 0.4, "group": "acro"},
-        \{"name": "layout", "value": 0.5, "group": "acro"},
-        \{"name": "split jump", "value": 0.2, "group": "dance"},
-        \{"name": "switch leap", "value": 0.3, "group": "dance"},
-        \{"name": "ring leap", "value": 0.4, "group": "dance"},
-        \{"name": "double pike", "value": 0.5, "group": "dismount"}
-      ],
-      {fields}
-    }
-    """
-}
-
-fn expect_result(rules: Str, rows: [Str], expected: CommandResult) {
-  with_tool(() => {
-    write_file("rules", rules)
-    expect run_command("rules", input: "{header}{rows.join("\n")}\n") == expected
-  })
-}
+const acro_c = Step { group: "acro", min_value: 0.3 }
+const acro_d = Step { group: "acro", min_value: 0.4 }
+const acro_c_c = ConnectionRule { name: "acro C+C", bonus: 0.1, steps: [acro_c, acro_c] }
+const acro_d_d = ConnectionRule { name: "acro D+D", bonus: 0.2, steps: [acro_d, acro_d] }
 
 test "each stretch gets the largest rule that it fits" with scenarios {
-  fields = """
-    "connection_rules": [
-      \{"name": "acro C+C", "bonus": 0.1, "steps": [
-        \{"group": "acro", "min_value": 0.3}, \{"group": "acro", "min_value": 0.3}
-      ]},
-      \{"name": "acro D+D", "bonus": 0.2, "steps": [
-        \{"group": "acro", "min_value": 0.4}, \{"group": "acro", "min_value": 0.4}
-      ]},
-      \{"name": "into tuck", "bonus": 0.1, "steps": [\{}, \{"skill": "back tuck"}]},
-      \{"name": "acro into small dance", "bonus": 0.05, "steps": [
-        \{"group": "acro"}, \{"group": "dance", "max_value": 0.3}
-      ]}
-    ]
-    """
+  rules = RulesFile {
+    connection_rules: [
+      acro_c_c,
+      acro_d_d,
+      ConnectionRule {
+        name: "into tuck",
+        bonus: 0.1,
+        steps: [Step {}, Step { skill: "back tuck" }],
+      },
+      ConnectionRule {
+        name: "acro into small dance",
+        bonus: 0.05,
+        steps: [Step { group: "acro" }, Step { group: "dance", max_value: 0.3 }],
+      },
+    ],
+  }
 
   rows = [
     "front aerial,yes,yes",
@@ -273,20 +225,26 @@ test "each stretch gets the largest rule that it fits" with scenarios {
 
     """
 
-  expect_result(beam_skills_with(fields), rows, CommandResult { stdout })
+  expect run_on(rules.json(), routine_csv(rows)) == CommandResult { stdout }
 }
 
 test "an any-order series pays on top of the pairs inside it" with scenarios {
-  fields = """
-    "connection_rules": [
-      \{"name": "series", "bonus": 0.1, "any_order": true, "steps": [
-        \{"min_value": 0.2}, \{"min_value": 0.3}, \{"group": "acro", "min_value": 0.3}
-      ]},
-      \{"name": "mixed", "bonus": 0.1, "any_order": true, "steps": [
-        \{"group": "acro", "min_value": 0.4}, \{"group": "dance", "min_value": 0.2}
-      ]}
-    ]
-    """
+  rules = RulesFile {
+    connection_rules: [
+      ConnectionRule {
+        name: "series",
+        bonus: 0.1,
+        any_order: true,
+        steps: [Step { min_value: 0.2 }, Step { min_value: 0.3 }, acro_c],
+      },
+      ConnectionRule {
+        name: "mixed",
+        bonus: 0.1,
+        any_order: true,
+        steps: [acro_d, Step { group: "dance", min_value: 0.2 }],
+      },
+    ],
+  }
 
   rows = [
     "switch leap,yes,yes",
@@ -314,27 +272,26 @@ test "an any-order series pays on top of the pairs inside it" with scenarios {
 
     """
 
-  expect_result(beam_skills_with(fields), rows, CommandResult { stdout })
+  expect run_on(rules.json(), routine_csv(rows)) == CommandResult { stdout }
 }
 
 test "a connection that's listed by name is an exception to the rules" with scenarios {
-  fields = """
-    "connections": [
-      \{"skills": ["front aerial", "layout"], "bonus": 0},
-      \{"skills": ["layout", "back tuck", "double pike"], "bonus": 0.3}
+  rules = RulesFile {
+    connections: [
+      Connection { skills: ["front aerial", "layout"], bonus: 0 },
+      Connection { skills: ["layout", "back tuck", "double pike"], bonus: 0.3 },
     ],
-    "connection_rules": [
-      \{"name": "series", "bonus": 0.1, "any_order": true, "steps": [
-        \{"min_value": 0.2}, \{"min_value": 0.2}, \{"min_value": 0.3}
-      ]},
-      \{"name": "acro C+C", "bonus": 0.1, "steps": [
-        \{"group": "acro", "min_value": 0.3}, \{"group": "acro", "min_value": 0.3}
-      ]},
-      \{"name": "acro D+D", "bonus": 0.2, "steps": [
-        \{"group": "acro", "min_value": 0.4}, \{"group": "acro", "min_value": 0.4}
-      ]}
-    ]
-    """
+    connection_rules: [
+      ConnectionRule {
+        name: "series",
+        bonus: 0.1,
+        any_order: true,
+        steps: [Step { min_value: 0.2 }, Step { min_value: 0.2 }, Step { min_value: 0.3 }],
+      },
+      acro_c_c,
+      acro_d_d,
+    ],
+  }
 
   rows = ["front aerial,yes,yes", "layout,yes,yes", "back tuck,yes,yes", "double pike,yes,no"]
   stdout = """
@@ -356,19 +313,16 @@ test "a connection that's listed by name is an exception to the rules" with scen
 
     """
 
-  expect_result(beam_skills_with(fields), rows, CommandResult { stdout })
+  expect run_on(rules.json(), routine_csv(rows)) == CommandResult { stdout }
 }
 
 test "under once, a rule pays for each order of its skills, whichever of them count"
     with scenarios {
-  fields = """
-    "overall_cap": 3,
-    "connection_rules": [
-      \{"name": "acro C+C", "bonus": 0.1, "steps": [
-        \{"group": "acro", "min_value": 0.3}, \{"group": "acro", "min_value": 0.3}
-      ]}
-    ]
-    """
+  rules = RulesFile {
+    groups: beam_groups(acro_cap: 2),
+    overall_cap: 3,
+    connection_rules: [acro_c_c],
+  }
 
   rows = [
     "back tuck,yes,no",
@@ -400,21 +354,21 @@ test "under once, a rule pays for each order of its skills, whichever of them co
 
     """
 
-  expect_result(beam_skills_with(fields, acro_cap: 2), rows, CommandResult { stdout })
+  expect run_on(rules.json(), routine_csv(rows)) == CommandResult { stdout }
 }
 
 test "under every_time, each unbroken stretch pays" with scenarios {
-  fields = """
-    "connections_pay": "every_time",
-    "connection_rules": [
-      \{"name": "acro C+C", "bonus": 0.1, "steps": [
-        \{"group": "acro", "min_value": 0.3}, \{"group": "acro", "min_value": 0.3}
-      ]},
-      \{"name": "into dismount", "bonus": 0.2, "steps": [
-        \{}, \{"group": "dismount", "min_value": 0.5, "max_value": 0.5}
-      ]}
-    ]
-    """
+  rules = RulesFile {
+    connections_pay: :every_time,
+    connection_rules: [
+      acro_c_c,
+      ConnectionRule {
+        name: "into dismount",
+        bonus: 0.2,
+        steps: [Step {}, Step { group: "dismount", min_value: 0.5, max_value: 0.5 }],
+      },
+    ],
+  }
 
   rows = [
     "back tuck,yes,yes",
@@ -447,61 +401,57 @@ test "under every_time, each unbroken stretch pays" with scenarios {
 
     """
 
-  expect_result(beam_skills_with(fields), rows, CommandResult { stdout })
+  expect run_on(rules.json(), routine_csv(rows)) == CommandResult { stdout }
 }
 
 test "a rule with an unlisted group is refused" with scenarios {
-  fields = """
-    "connection_rules": [
-      \{"name": "acro C+C", "bonus": 0.1, "steps": [
-        \{"group": "acro", "min_value": 0.3}, \{"group": "acro", "min_value": 0.3}
-      ]},
-      \{"name": "mixed", "bonus": 0.1, "steps": [
-        \{"group": "akro", "min_value": 0.4}, \{"group": "dance"}
-      ]}
-    ]
-    """
+  rules = RulesFile {
+    connection_rules: [
+      acro_c_c,
+      ConnectionRule {
+        name: "mixed",
+        bonus: 0.1,
+        steps: [Step { group: "akro", min_value: 0.4 }, Step { group: "dance" }],
+      },
+    ],
+  }
 
   rows = ["layout,yes,yes", "switch leap,yes,no"]
   message = `the connection rule "mixed" has the group "akro", which isn't listed`
-  expect_result(beam_skills_with(fields), rows, refusal(1, "in the rules: {message}"))
+  expect run_on(rules.json(), routine_csv(rows)) == refusal(1, "in the rules: {message}")
 }
 
 test "a rule with a minimum above its maximum is refused" with scenarios {
-  fields = """
-    "connection_rules": [
-      \{"name": "upside down", "bonus": 0.1, "steps": [
-        \{"group": "acro", "min_value": 0.4, "max_value": 0.3}, \{"group": "dance"}
-      ]}
-    ]
-    """
+  rules = RulesFile {
+    connection_rules: [
+      ConnectionRule {
+        name: "upside down",
+        bonus: 0.1,
+        steps: [Step { group: "acro", min_value: 0.4, max_value: 0.3 }, Step { group: "dance" }],
+      },
+    ],
+  }
 
   rows = ["layout,yes,yes", "switch leap,yes,no"]
   message = `the connection rule "upside down" has a step whose min_value is above its max_value`
-  expect_result(beam_skills_with(fields), rows, refusal(1, "in the rules: {message}"))
+  expect run_on(rules.json(), routine_csv(rows)) == refusal(1, "in the rules: {message}")
 }
 
-test "a step with an unknown field is refused" with scenarios {
-  fields = """
-    "connection_rules": [
-      \{"name": "mixed", "bonus": 0.1, "steps": [
-        \{"group": "acro", "minimum": 0.4}, \{"group": "dance"}
-      ]}
-    ]
+test "a step with an unknown field is refused, by its line and column" with scenarios {
+  rules = """
+    \{"groups": [\{"name": "acro"}, \{"name": "dance"}], "skills": [], "connection_rules": [
+    \{"name": "mixed", "bonus": 0.1, "steps": [
+    \{"group": "acro", "minimum": 0.4}, \{"group": "dance"}]}]}
     """
 
-  rows = ["layout,yes,yes", "switch leap,yes,no"]
-  message = `"connection_rules[0].steps[0]": line 17: the name at column 23 isn't allowed here`
-  expect_result(beam_skills_with(fields), rows, refusal(1, "in the rules: {message}"))
+  message = `"connection_rules[0].steps[0]": line 3: the name at column 19 isn't allowed here`
+  expect run_on(rules, routine_csv([])) == refusal(1, "in the rules: {message}")
 }
 
-const choreography = `"choreography": ["pose", "chassé"]`
+const choreography: List<Text> = ["pose", "chassé"]
 
 test "choreography has no line, and takes no place under a cap" with scenarios {
-  fields = """
-    {choreography},
-    "overall_cap": 3
-    """
+  rules = RulesFile { choreography, overall_cap: 3 }
 
   rows = [
     "pose,yes,no", "switch leap,yes,no", "chassé,no,no", "pose,yes,no", "back tuck,yes,no",
@@ -520,14 +470,11 @@ test "choreography has no line, and takes no place under a cap" with scenarios {
 
     """
 
-  expect_result(beam_skills_with(fields), rows, CommandResult { stdout })
+  expect run_on(rules.json(), routine_csv(rows)) == CommandResult { stdout }
 }
 
 test "both tables and every reason number the elements without choreography" with scenarios {
-  fields = """
-    {choreography},
-    "connections": [\{"skills": ["back handspring", "layout"], "bonus": 0.2}]
-    """
+  rules = RulesFile { choreography, connections: [handspring_layout] }
 
   rows = [
     "chassé,yes,yes",
@@ -569,14 +516,14 @@ test "both tables and every reason number the elements without choreography" wit
 
     """
 
-  expect_result(beam_skills_with(fields), rows, CommandResult { stdout })
+  expect run_on(rules.json(), routine_csv(rows)) == CommandResult { stdout }
 }
 
 test "choreography doesn't fit even an empty step" with scenarios {
-  fields = """
-    {choreography},
-    "connection_rules": [\{"name": "any pair", "bonus": 0.1, "steps": [\{}, \{}]}]
-    """
+  rules = RulesFile {
+    choreography,
+    connection_rules: [ConnectionRule { name: "any pair", bonus: 0.1, steps: [Step {}, Step {}] }],
+  }
 
   rows = ["chassé,yes,yes", "switch leap,yes,yes", "split jump,yes,yes", "pose,yes,no"]
   stdout = """
@@ -593,7 +540,7 @@ test "choreography doesn't fit even an empty step" with scenarios {
 
     """
 
-  expect_result(beam_skills_with(fields), rows, CommandResult { stdout })
+  expect run_on(rules.json(), routine_csv(rows)) == CommandResult { stdout }
 }
 
 test "a routine of only choreography has only its totals" with scenarios {
@@ -605,60 +552,56 @@ test "a routine of only choreography has only its totals" with scenarios {
 
     """
 
-  expect_result(beam_skills_with(choreography), rows, CommandResult { stdout })
+  expect run_on(RulesFile { choreography }.json(), routine_csv(rows)) == CommandResult { stdout }
 }
 
 test "an unknown skill is given by its number, and a bad row by its real line" with scenarios {
-  rules = beam_skills_with(choreography)
-  with_tool(() => {
-    write_file("rules", rules)
-    rows = "pose,yes,no\nlayout,yes,no\nchassé,yes,no\nbody wave,yes,no\n"
-    expect run_command("rules", input: header + rows)
-      == refusal(1, `element 2, "body wave", isn't in the table of skills`)
+  rules = RulesFile { choreography }
+  rows = ["pose,yes,no", "layout,yes,no", "chassé,yes,no", "body wave,yes,no"]
+  expect run_on(rules.json(), routine_csv(rows))
+    == refusal(1, `element 2, "body wave", isn't in the table of skills`)
 
-    expect run_command("rules", input: "{header}pose,yes,no\nlayout,yes,no\npose,,no\n")
-      == refusal(1, "in the routine: recognized: is empty, but must be true or false, on line 4")
-  })
+  expect run_on(rules.json(), routine_csv(["pose,yes,no", "layout,yes,no", "pose,,no"]))
+    == refusal(1, "in the routine: recognized: is empty, but must be true or false, on line 4")
 }
 
 test "choreography that's also a skill is refused" with scenarios {
-  rules = beam_skills_with(`"choreography": ["pose", "Split Jump"]`)
+  rules = RulesFile { choreography: ["pose", "Split Jump"] }
   message = `"Split Jump" is listed both as a skill and as choreography`
-  expect_result(rules, ["layout,yes,no"], refusal(1, "in the rules: {message}"))
+  expect run_on(rules.json(), routine_csv(["layout,yes,no"]))
+    == refusal(1, "in the rules: {message}")
 }
 
 test "choreography that's listed twice is refused" with scenarios {
-  rules = beam_skills_with(`"choreography": ["body wave", "pose", "body wave"]`)
+  rules = RulesFile { choreography: ["body wave", "pose", "body wave"] }
   message = `the choreography "body wave" is listed twice`
-  expect_result(rules, ["layout,yes,no"], refusal(1, "in the rules: {message}"))
+  expect run_on(rules.json(), routine_csv(["layout,yes,no"]))
+    == refusal(1, "in the rules: {message}")
 }
 
 test "a connection that names choreography is refused" with scenarios {
-  connections = `"connections": [{"skills": ["chassé", "switch leap"], "bonus": 0.1}]`
-  rules = beam_skills_with("{choreography}, {connections}")
+  connection = Connection { skills: ["chassé", "switch leap"], bonus: 0.1 }
+  rules = RulesFile { choreography, connections: [connection] }
   message = `a connection has "chassé", which isn't in the table of skills`
-  expect_result(rules, ["switch leap,yes,no"], refusal(1, "in the rules: {message}"))
+  expect run_on(rules.json(), routine_csv(["switch leap,yes,no"]))
+    == refusal(1, "in the rules: {message}")
 }
 
-const noted_header = "skill,recognized,flows_into_next,notes\n"
-const handspring_layout = `"connections": [{"skills": ["back handspring", "layout"], "bonus": 0.2}]`
-
-fn expect_row_in_cell(rows: Str) {
-  message = "the row that starts on line 2 has quotes that could be hiding another row"
-  advice = "remove a stray quote, or put the note on one line"
-  with_tool(() => {
-    write_file("rules", beam_skills_with(handspring_layout))
-    expect run_command("rules", input: noted_header + rows)
-      == refusal(1, "in the routine: {message} ({advice})")
-  })
+fn row_in_cell(line: Size) -> CommandResult {
+  message = "the row that starts on line {line} has quotes that could be hiding another row"
+  refusal(1, "in the routine: {message} (remove a stray quote, or put the note on one line)")
 }
 
 test "ditto marks around a row that lacks a mark are refused" with scenarios {
-  expect_row_in_cell("back handspring,yes,yes,\"\nback tuck,yes,,\"\nlayout,yes,no,\n")
+  rules = RulesFile { connections: [handspring_layout] }
+  rows = [`back handspring,yes,yes,"`, `back tuck,yes,,"`, "layout,yes,no,"]
+  expect run_on(rules.json(), routine_csv(rows, "{headings},notes")) == row_in_cell(line: 2)
 }
 
 test "a note of two lines and two commas is refused, with advice that works" with scenarios {
-  expect_row_in_cell("layout,yes,no,\"wobbles, 1\nfalls, 0\"\n")
+  rules = RulesFile { connections: [handspring_layout] }
+  rows = ["layout,yes,no,\"wobbles, 1\nfalls, 0\""]
+  expect run_on(rules.json(), routine_csv(rows, "{headings},notes")) == row_in_cell(line: 2)
 }
 
 test "a skill that's listed again with another i, apostrophe or dash is refused" with scenarios {
@@ -671,7 +614,7 @@ test "a skill that's listed again with another i, apostrophe or dash is refused"
 
   rows = ["{name},yes,no", "{again},yes,no"]
   message = "in the rules: the skill \"{again}\" is listed twice"
-  expect_result(acro_skills([name, again]), rows, refusal(1, message))
+  expect run_on(rules_with([name, again]).json(), routine_csv(rows)) == refusal(1, message)
 }
 
 test "other lookalikes are different skills" with scenarios {
@@ -690,20 +633,19 @@ test "other lookalikes are different skills" with scenarios {
 
     """
 
-  expect_result(acro_skills(names), rows, CommandResult { stdout })
+  expect run_on(rules_with(names).json(), routine_csv(rows)) == CommandResult { stdout }
 }
 
 // Rules with just these skills, at 0.3 each.
-fn acro_skills(names: [Str]) -> Text {
-  skills = names.map(name => "\{\"name\": \"{name}\", \"value\": 0.3, \"group\": \"acro\"}")
-  "\{\"groups\": [\{\"name\": \"acro\"}], \"skills\": [{skills.join(", ")}]}"
+fn rules_with(names: [Str]) -> RulesFile {
+  RulesFile { skills: names.map(name => Skill { name, value: 0.3, group: "acro" }) }
 }
 
 test "misspelled choreography is refused, however it's marked" with scenarios {
   (name, listed) = each(("Pose", "pose"), ("chasse\u{301}", "chass\u{e9}"))
   rows = ["{name},{each("no", "yes")},yes", "layout,yes,no"]
   message = "the row \"{name}\" has to be spelled \"{listed}\", as in the list of choreography"
-  expect_result(beam_skills_with(choreography), rows, refusal(1, message))
+  expect run_on(RulesFile { choreography }.json(), routine_csv(rows)) == refusal(1, message)
 }
 
 test "a connection across choreography is shown, with its first break" with scenarios {
@@ -744,25 +686,29 @@ test "a connection across choreography is shown, with its first break" with scen
 
     """
 
-  with_tool(() => {
-    write_file("rules", beam_skills_with("{choreography}, {handspring_layout}"))
-    expect run_command("rules", input: "{noted_header}{rows.join("\n")}\n")
-      == CommandResult { stdout }
-  })
+  rules = RulesFile { choreography, connections: [handspring_layout] }
+  expect run_on(rules.json(), routine_csv(rows, "{headings},notes")) == CommandResult { stdout }
 }
 
 test "a stretch across choreography gets the connection or the rule that it would without it"
     with scenarios {
-  fields = """
-    {choreography},
-    {handspring_layout},
-    "connection_rules": [
-      \{"name": "acro pair", "bonus": 0.3, "steps": [\{"group": "acro"}, \{"group": "acro"}]},
-      \{"name": "mixed series", "bonus": 0.1, "any_order": true, "steps": [
-        \{"group": "dance"}, \{"group": "dance"}, \{"group": "acro"}
-      ]}
-    ]
-    """
+  rules = RulesFile {
+    choreography,
+    connections: [handspring_layout],
+    connection_rules: [
+      ConnectionRule {
+        name: "acro pair",
+        bonus: 0.3,
+        steps: [Step { group: "acro" }, Step { group: "acro" }],
+      },
+      ConnectionRule {
+        name: "mixed series",
+        bonus: 0.1,
+        any_order: true,
+        steps: [Step { group: "dance" }, Step { group: "dance" }, Step { group: "acro" }],
+      },
+    ],
+  }
 
   rows = [
     "switch leap,yes,yes",
@@ -792,7 +738,7 @@ test "a stretch across choreography gets the connection or the rule that it woul
 
     """
 
-  expect_result(beam_skills_with(fields), rows, CommandResult { stdout })
+  expect run_on(rules.json(), routine_csv(rows)) == CommandResult { stdout }
 }
 
 test "a file is one routine, whatever its other columns and blank rows" with scenarios {
@@ -803,8 +749,6 @@ test "a file is one routine, whatever its other columns and blank rows" with sce
     Bea,layout,yes,no
     """
 
-  with_tool(() => {
-    write_file("rules", beam_skills_with(handspring_layout))
-    expect run_command("rules", input: sheet).stdout.ends_with("Difficulty   0.900\n")
-  })
+  rules = RulesFile { connections: [handspring_layout] }
+  expect run_on(rules.json(), sheet).stdout.ends_with("Difficulty   0.900\n")
 }

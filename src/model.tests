@@ -68,7 +68,7 @@ pub fn Series.skills(self) -> List<SkillId> {
   if @third is some(third) { [@first, @second, third] } else { [@first, @second] }
 }
 
-fn Series.connection(self) -> Connection {
+pub fn Series.connection(self) -> Connection {
   Connection { skills: @skills().map(skill => "{skill}"), bonus: Value.units(@tenths * 100) }
 }
 
@@ -150,7 +150,7 @@ pub fn World.listed_series(self) -> List<Series> {
   listed
 }
 
-fn World.skill(self, id: SkillId) -> Skill {
+pub fn World.skill(self, id: SkillId) -> Skill {
   Skill { name: "{id}", value: Value.units(@tenths[id] * 100), group: "g{@group_of[id]}" }
 }
 
