@@ -242,3 +242,92 @@ test "a connection that names choreography is refused" with scenarios {
   expect run_on(rules.json(), routine_csv(["switch leap,yes,no"]))
     == refusal(1, "in the rules: {message}")
 }
+
+test "under every_time, overlapping connections pay on the far side of choreography"
+    with scenarios {
+  rules = RulesFile {
+    choreography,
+    connections_pay: :every_time,
+    connections: [
+      Connection { skills: ["back handspring", "back handspring", "layout"], bonus: 0.3 },
+      Connection { skills: ["back handspring", "back handspring"], bonus: 0.05 },
+    ],
+  }
+
+  rows = [
+    "back handspring,yes,yes",
+    "pose,yes,no",
+    "back handspring,yes,yes",
+    "back handspring,yes,yes",
+    "back handspring,yes,yes",
+    "layout,yes,no",
+  ]
+  stdout = """
+    #  Element          Group  Value  Result
+    1  back handspring  acro   0.200  counted
+    2  back handspring  acro   0.200  not counted: repeats element 1
+    3  back handspring  acro   0.200  not counted: repeats element 1
+    4  back handspring  acro   0.200  not counted: repeats element 1
+    5  layout           acro   0.500  counted
+
+      #  Connection                                  Bonus  Result
+    1-2  back handspring + back handspring           0.050  not earned: choreography after element 1
+    2-3  back handspring + back handspring           0.050  earned
+    3-5  back handspring + back handspring + layout  0.300  earned
+    3-4  back handspring + back handspring           0.050  earned
+
+    Elements     0.700
+    Connections  0.400
+    Difficulty   1.100
+
+    """
+
+  expect run_on(rules.json(), routine_csv(rows)) == CommandResult { stdout }
+}
+
+test "a stretch that choreography breaks doesn't use its rule up" with scenarios {
+  steps = [Step { group: "dance" }, Step { group: "acro" }]
+  rules = RulesFile {
+    choreography,
+    connection_rules: [ConnectionRule { name: "leap into acro", bonus: 0.1, steps }],
+  }
+
+  rows = [
+    "pose,no,no",
+    "switch leap,yes,yes",
+    "pose,yes,yes",
+    "back tuck,yes,no",
+    "switch leap,yes,yes",
+    "back tuck,yes,no",
+    "pose,yes,no",
+    "switch leap,yes,yes",
+    "back tuck,yes,no",
+  ]
+  stdout = """
+    #  Element      Group  Value  Result
+    1  switch leap  dance  0.300  counted
+    2  back tuck    acro   0.300  counted
+    3  switch leap  dance  0.300  not counted: repeats element 1
+    4  back tuck    acro   0.300  not counted: repeats element 2
+    5  switch leap  dance  0.300  not counted: repeats element 1
+    6  back tuck    acro   0.300  not counted: repeats element 2
+
+      #  Connection                                Bonus  Result
+    1-2  switch leap + back tuck (leap into acro)  0.100  not earned: choreography after element 1
+    3-4  switch leap + back tuck (leap into acro)  0.100  earned
+    5-6  switch leap + back tuck (leap into acro)  0.100  not earned: already earned at 3-4
+
+    Elements     0.600
+    Connections  0.100
+    Difficulty   0.700
+
+    """
+
+  expect run_on(rules.json(), routine_csv(rows)) == CommandResult { stdout }
+}
+
+test "an unknown skill is reported ahead of misspelled choreography in a later row" with scenarios {
+  rows = ["pose,yes,no", "wobble,no,no", "pose,no,no", "twist,yes,no", "Pose,no,no"]
+  expect run_on(RulesFile { choreography }.json(), routine_csv(rows))
+    == refusal(1, `element 2, "twist", isn't in the table of skills`)
+}

@@ -31,3 +31,30 @@ test "a note of two lines and two commas is refused, with advice that works" wit
   rows = ["layout,yes,no,\"wobbles, 1\nfalls, 0\""]
   expect run_on(rules.json(), routine_csv(rows, "{headings},notes")) == row_in_cell(line: 2)
 }
+
+test "a spreadsheet's export is read, whatever its columns' order and its marks" with scenarios {
+  sheet = "\u{feff}flows_into_next,athlete,skill,recognized\r\nTRUE,Ann, back handspring ,Y\r\n"
+    + ",,,\r\n0,Bea,\"layout\",1\r\noff,Bea,switch leap,F\r\n"
+  stdout = """
+    #  Element          Group  Value  Result
+    1  back handspring  acro   0.200  counted
+    2  layout           acro   0.500  counted
+    3  switch leap      dance  0.300  not counted: not recognized
+
+      #  Connection                Bonus  Result
+    1-2  back handspring + layout  0.200  earned
+
+    Elements     0.700
+    Connections  0.200
+    Difficulty   0.900
+
+    """
+
+  rules = RulesFile { connections: [handspring_layout] }
+  expect run_on(rules.json(), sheet) == CommandResult { stdout }
+}
+
+test "ditto marks that share a row's commas out among cells are refused" with scenarios {
+  rows = ["wobbled,layout,yes,no", `",back tuck,","`, `,",no,no`]
+  expect run_on(RulesFile {}.json(), routine_csv(rows, "notes,{headings}")) == row_in_cell(line: 3)
+}

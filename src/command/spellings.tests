@@ -2,7 +2,7 @@
 import server/scenarios { CommandResult }
 import ../main { refusal, run_on }
 import ../rulebook { Skill }
-import ./files { RulesFile, routine_csv }
+import ./files { Group, RulesFile, beam_groups, routine_csv }
 
 // Rules with just these skills, at 0.3 each.
 fn rules_with(names: [Str]) -> RulesFile {
@@ -39,4 +39,13 @@ test "other lookalikes are different skills" with scenarios {
     """
 
   expect run_on(rules_with(names).json(), routine_csv(rows)) == CommandResult { stdout }
+}
+
+test "a group that's listed again with another dash is refused" with scenarios {
+  rules = RulesFile {
+    groups: beam_groups() + [Group { name: "non-flight" }, Group { name: "Non–flight" }],
+  }
+
+  expect run_on(rules.json(), routine_csv(["layout,yes,no"]))
+    == refusal(1, `in the rules: the group "Non–flight" is listed twice`)
 }
