@@ -2,9 +2,9 @@ import ./rulebook { Step }
 
 const beam: Str = embed "../examples/beam.json"
 
-// The message for the example with one mistake in it.
-fn complaint(right: Str, wrong: Str) -> Text {
-  _ = parse(beam.replace(right, wrong)) catch e { return "{e}" }
+// The message for these rules with one mistake in them.
+fn complaint(rules: Str, right: Str, wrong: Str) -> Text {
+  _ = parse(rules.replace(right, wrong)) catch e { return "{e}" }
   "accepted"
 }
 
@@ -27,40 +27,41 @@ test "only the groups and the skills are required" {
 }
 
 test "a bad field is refused, by its path" {
-  expect complaint(`"cap"`, `"kap"`)
+  expect complaint(beam, `"cap"`, `"kap"`)
     == `"groups[0]": line 5: the name at column 23 isn't allowed here`
-  expect complaint(`"cap": 3`, `"cap": -1`)
+  expect complaint(beam, `"cap": 3`, `"cap": -1`)
     == `"groups[0].cap": must be at least 0, and not too large`
-  expect complaint(`0.5`, `-0.5`) == `"skills[2].value": must be at least 0`
-  expect complaint(`0.5`, `0.5001`)
+  expect complaint(beam, `0.5`, `-0.5`) == `"skills[2].value": must be at least 0`
+  expect complaint(beam, `0.5`, `0.5001`)
     == `"skills[2].value": must have at most 3 digits after the point`
-  expect complaint(`once`, `twice`) == `"connections_pay": must be once or every_time`
+  expect complaint(beam, `once`, `twice`) == `"connections_pay": must be once or every_time`
 }
 
 test "a misspelled, repeated or negative field can't change the score unnoticed" {
-  expect complaint(`"overall_cap"`, `"overall_kap"`)
+  expect complaint(beam, `"overall_cap"`, `"overall_kap"`)
     == `line 2: overall_kap isn't allowed here. Did you mean overall_cap?`
-  expect complaint(`"connections":`, `"conections":`)
+  expect complaint(beam, `"connections":`, `"conections":`)
     == `line 19: conections isn't allowed here. Did you mean connections?`
-  expect complaint(`"cap": 3`, `"cap": 3, "cap": 9`) == `"groups[0].cap": appears twice`
-  expect complaint(`"overall_cap": 5`, `"overall_cap": -1`)
+  expect complaint(beam, `"cap": 3`, `"cap": 3, "cap": 9`) == `"groups[0].cap": appears twice`
+  expect complaint(beam, `"overall_cap": 5`, `"overall_cap": -1`)
     == `"overall_cap": must be at least 0, and not too large`
-  expect complaint(`"bonus": 0.2`, `"bonus": -0.2`) == `"connections[0].bonus": must be at least 0`
+  expect complaint(beam, `"bonus": 0.2`, `"bonus": -0.2`)
+    == `"connections[0].bonus": must be at least 0`
 }
 
 test "tables that disagree are refused" {
-  expect complaint(`"name": "dance"`, `"name": "acro"`) == `the group "acro" is listed twice`
-  expect complaint(`"ring leap"`, `"Layout"`) == `the skill "Layout" is listed twice`
-  expect complaint(`"ring leap"`, `""`) == "a skill has no name"
-  expect complaint(`"ring leap"`, `"ring leap "`)
+  expect complaint(beam, `"name": "dance"`, `"name": "acro"`) == `the group "acro" is listed twice`
+  expect complaint(beam, `"ring leap"`, `"Layout"`) == `the skill "Layout" is listed twice`
+  expect complaint(beam, `"ring leap"`, `""`) == "a skill has no name"
+  expect complaint(beam, `"ring leap"`, `"ring leap "`)
     == `the skill "ring leap " begins or ends with a space`
-  expect complaint(`"group": "dismount"`, `"group": "exit"`)
+  expect complaint(beam, `"group": "dismount"`, `"group": "exit"`)
     == `the skill "double pike" is in the group "exit", which isn't listed`
-  expect complaint(`"layout"]`, `"lay out"]`)
+  expect complaint(beam, `"layout"]`, `"lay out"]`)
     == `a connection has "lay out", which isn't in the table of skills`
-  expect complaint(`, "layout"]`, `]`)
+  expect complaint(beam, `, "layout"]`, `]`)
     == `the connection "back handspring" needs at least two skills`
-  expect complaint(`"front aerial", "split jump"`, `"switch leap", "back tuck"`)
+  expect complaint(beam, `"front aerial", "split jump"`, `"switch leap", "back tuck"`)
     == `the connection "switch leap + back tuck" is listed twice`
 }
 
@@ -76,11 +77,6 @@ const with_rules = """
     ]
   }
   """
-
-fn rule_complaint(right: Str, wrong: Str) -> Text {
-  _ = parse(with_rules.replace(right, wrong)) catch e { return "{e}" }
-  "accepted"
-}
 
 test "every part of a connection rule is read" {
   expect parse(with_rules).connection_rules == [
@@ -100,33 +96,35 @@ test "every part of a connection rule is read" {
 }
 
 test "a mistaken connection rule is refused, by its name" {
-  expect rule_complaint(`"big"`, `" "`) == "a connection rule has no name"
-  expect rule_complaint(`"big"`, `"Mixed "`) == `the connection rule "Mixed " is listed twice`
-  expect rule_complaint(`, {}]`, `]`) == `the connection rule "mixed" needs at least two steps`
-  expect rule_complaint(`{}`, `{"skill": "tuk"}`)
+  expect complaint(with_rules, `"big"`, `" "`) == "a connection rule has no name"
+  expect complaint(with_rules, `"big"`, `"Mixed "`)
+    == `the connection rule "Mixed " is listed twice`
+  expect complaint(with_rules, `, {}]`, `]`)
+    == `the connection rule "mixed" needs at least two steps`
+  expect complaint(with_rules, `{}`, `{"skill": "tuk"}`)
     == `the connection rule "mixed" has "tuk", which isn't in the table of skills`
-  expect rule_complaint(`{}`, `{"group": "akro"}`)
+  expect complaint(with_rules, `{}`, `{"group": "akro"}`)
     == `the connection rule "mixed" has the group "akro", which isn't listed`
-  expect rule_complaint(`0.5`, `0.299`)
+  expect complaint(with_rules, `0.5`, `0.299`)
     == `the connection rule "big" has a step whose min_value is above its max_value`
 }
 
 test "a bad field of a connection rule is refused, by its path" {
-  expect rule_complaint(`"name": "big", `, "") == `"connection_rules[1].name": is needed`
-  expect rule_complaint(`"bonus": 0.2, `, "") == `"connection_rules[1].bonus": is needed`
-  expect rule_complaint(`0.2`, `-0.2`) == `"connection_rules[1].bonus": must be at least 0`
-  expect rule_complaint(`0.5`, `-0.5`)
+  expect complaint(with_rules, `"name": "big", `, "") == `"connection_rules[1].name": is needed`
+  expect complaint(with_rules, `"bonus": 0.2, `, "") == `"connection_rules[1].bonus": is needed`
+  expect complaint(with_rules, `0.2`, `-0.2`) == `"connection_rules[1].bonus": must be at least 0`
+  expect complaint(with_rules, `0.5`, `-0.5`)
     == `"connection_rules[1].steps[0].max_value": must be at least 0`
-  expect rule_complaint(`"min_value": 0.3`, `"min_value": 0.3001`)
+  expect complaint(with_rules, `"min_value": 0.3`, `"min_value": 0.3001`)
     == `"connection_rules[1].steps[0].min_value": must have at most 3 digits after the point`
-  expect rule_complaint(`"max_value"`, `"min_value"`)
+  expect complaint(with_rules, `"max_value"`, `"min_value"`)
     == `"connection_rules[1].steps[0].min_value": appears twice`
-  expect rule_complaint(`"any_order"`, `"anyorder"`)
+  expect complaint(with_rules, `"any_order"`, `"anyorder"`)
     == `"connection_rules[0]": line 5: anyorder isn't allowed here. Did you mean any_order?`
 }
 
 fn choreography_complaint(list: Str) -> Text {
-  complaint(`"groups":`, "\"choreography\": {list}, \"groups\":")
+  complaint(beam, `"groups":`, "\"choreography\": {list}, \"groups\":")
 }
 
 test "mistaken choreography is refused, by its name" {
