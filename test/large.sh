@@ -1,6 +1,7 @@
 #!/bin/sh
 # Scores 100,000 elements against 1,000 skills and 999 connections, far more than any real routine.
 set -eu
+. "$(dirname "$0")/frame.sh"
 
 # Skill i is worth i thousandths, its group is its last digit, and it connects to skill i + 1.
 awk 'BEGIN {
@@ -15,18 +16,12 @@ awk 'BEGIN {
   print "]}"
 }' > rules.json
 
-awk 'BEGIN {
-  print "skill,recognized,flows_into_next"
-  for (i = 0; i < 100000; i++) print "s" i % 1000 ",yes,yes"
-}' > routine.csv
-
-"$PROGRAM" rules.json routine.csv > out
+score_rows 'for (i = 0; i < 100000; i++) print "s" i % 1000 ",yes,yes"'
 
 # Skills 984 to 999 count, apart from 989, whose group is full. Each connection pays 100 times.
-cat > expected <<'END'
+expect_ending <<'END'
 Elements      14.875
 Connections   99.900
 Difficulty   114.775
 END
-tail -n 3 out | diff expected -
-test "$(grep -c 'repeats element' out)" = 99000
+expect_lines 99000 'repeats element'

@@ -1,6 +1,7 @@
 #!/bin/sh
 # Scores 100,000 elements among 50,000 rows of choreography, which have 10,000 different names.
 set -eu
+. "$(dirname "$0")/frame.sh"
 
 awk 'BEGIN {
   printf "{\"groups\": [{\"name\": \"acro\"}], \"skills\": ["
@@ -12,15 +13,10 @@ awk 'BEGIN {
   print "]}"
 }' > rules.json
 
-awk 'BEGIN {
-  print "skill,recognized,flows_into_next"
-  for (i = 0; i < 50000; i++) print "pose " i % 10000 ",yes,yes\nflic,yes,yes\nlayout,yes,yes"
-}' > routine.csv
-
-"$PROGRAM" rules.json routine.csv > out
+score_rows 'for (i = 0; i < 50000; i++) print "pose " i % 10000 ",yes,yes\nflic,yes,yes\nlayout,yes,yes"'
 
 # Every row flows, but a pose breaks the connection from each layout to the next flic.
-cat > expected <<'END'
+expect_ending <<'END'
  99998-99999  layout + flic (pair)  0.001  not earned: choreography after element 99998
 99999-100000  flic + layout (pair)  0.001  earned
 
@@ -28,7 +24,6 @@ Elements      0.700
 Connections  50.000
 Difficulty   50.700
 END
-tail -n 6 out | diff expected -
-test "$(grep -c 'repeats element 2$' out)" = 49999
-test "$(grep -c 'choreography after element' out)" = 49999
-test "$(grep -c pose out)" = 0
+expect_lines 49999 'repeats element 2$'
+expect_lines 49999 'choreography after element'
+expect_lines 0 pose

@@ -2,6 +2,7 @@
 # Scores 100,000 elements against 1,000 skills and three connection rules, two of which have twenty
 # steps in any order.
 set -eu
+. "$(dirname "$0")/frame.sh"
 
 # Skill i is worth i % 20 thousandths, so any twenty in a row have each value once. Step i of
 # "ladder" takes a value of at least i, so there's just one way to fill it. "Too steep" can't quite
@@ -21,19 +22,13 @@ BEGIN {
   print "{\"name\": \"pair\", \"bonus\": 0.001, \"steps\": [{}, {\"group\": \"acro\"}]}]}"
 }' > rules.json
 
-awk 'BEGIN {
-  print "skill,recognized,flows_into_next"
-  for (i = 0; i < 100000; i++) print "s" i % 1000 ",yes,yes"
-}' > routine.csv
-
-"$PROGRAM" rules.json routine.csv > out
+score_rows 'for (i = 0; i < 100000; i++) print "s" i % 1000 ",yes,yes"'
 
 # There are 1,000 different pairs and 1,000 different ladders, and each pays once.
-cat > expected <<'END'
+expect_ending <<'END'
 Elements       0.019
 Connections  101.000
 Difficulty   101.019
 END
-tail -n 3 out | diff expected -
-test "$(grep -c '(pair)' out)" = 99999
-test "$(grep -c '(ladder)' out)" = 99981
+expect_lines 99999 '(pair)'
+expect_lines 99981 '(ladder)'
