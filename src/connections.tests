@@ -1,7 +1,7 @@
-import ./helpers { any_skills, beam_rules, perform, with_pose }
+import ./helpers { any_skills, small_rules, perform, with_pose }
 
 fn found(shorthand: Str, pay: ConnectionsPay = :once) -> List<(Text, Size, Outcome)> {
-  find_attempts(beam_rules(pay: pay), perform(shorthand))
+  find_attempts(small_rules(pay: pay), perform(shorthand))
     .map(attempt => (attempt.connection.name(), attempt.start, attempt.outcome))
 }
 
@@ -37,14 +37,14 @@ test "choreography is named after its element's own breaks, and before the next 
     ("pose leap+ flic+ pose pose pose layout?", Break.choreography(2)),
   )
 
-  attempt = find_attempts(with_pose(beam_rules()), perform(shorthand))[0]
+  attempt = find_attempts(with_pose(small_rules()), perform(shorthand))[0]
   expect (attempt.connection.name(), attempt.start) == ("leap + flic + layout", 1)
   expect attempt.outcome == :broken(cause)
 }
 
 test "attempts that start at the same element are in the rulebook's order" {
   // That isn't the order of their bonuses, their sizes or their names, either way around.
-  var rules = beam_rules()
+  var rules = small_rules()
   rules.add_connection(Connection { skills: ["flic", "layout", "turn", "leap"], bonus: 0.3 })
   rules.add_connection(Connection { skills: ["flic", "layout", "turn"], bonus: 0.1 })
   attempts = find_attempts(rules, perform("flic+ layout+ turn+ leap"))
@@ -77,7 +77,7 @@ test "a broken attempt doesn't use the connection up" {
 
 // The outcomes when any two skills are a connection.
 fn pair_outcomes(shorthand: Str, pay: ConnectionsPay = :once) -> List<Outcome> {
-  var rules = beam_rules(pay: pay)
+  var rules = small_rules(pay: pay)
   rules.add_connection_rule(any_skills("pair", 2))
   find_attempts(rules, perform(shorthand)).map(attempt => attempt.outcome)
 }
@@ -98,7 +98,7 @@ test "under once, a rule pays again only for other skills or another order" {
 }
 
 test "of the attempts that start together, the listed come first, and then the shortest" {
-  var rules = beam_rules()
+  var rules = small_rules()
   rules.add_connection_rule(any_skills("four", 4))
   rules.add_connection_rule(any_skills("two", 2))
   rules.add_connection_rule(any_skills("three", 3))

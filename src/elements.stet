@@ -23,9 +23,7 @@ pub data Credit {
   counted: List<Skill>,
 }
 
-spec fn performs(element: Element, name: Str) -> Bool {
-  element.is_recognized and element.skill == name
-}
+spec fn performs(row: Element, name: Str) -> Bool { row.is_recognized and row.skill == name }
 
 spec fn is_first(routine: [Element], position: Int, name: Str) -> Bool {
   0 <= position < routine.size
@@ -36,8 +34,7 @@ spec fn is_first(routine: [Element], position: Int, name: Str) -> Bool {
 // These skills could count together: they fit the caps, and each was performed and recognized.
 pub spec fn could_count(rules: Rulebook, routine: [Element], skills: [Skill]) -> Bool {
   is_allowed(rules, skills) and every skill in skills {
-    rules.skills.get(skill.name) == skill
-      and any element in routine { performs(element, skill.name) }
+    rules.skills.get(skill.name) == skill and any row in routine { performs(row, skill.name) }
   }
 }
 
@@ -48,14 +45,14 @@ pub spec fn is_true_verdict(
   position: Int,
   verdict: Verdict,
 ) -> Bool {
-  element = routine.get(position) else return false
-  if rules.choreography.has(element.skill) { return verdict is :choreography }
-  if not element.is_recognized { return verdict is :unrecognized }
-  skill = rules.skills.get(element.skill) else return false
-  is_new = is_first(routine, position, element.skill)
+  row = routine.get(position) else return false
+  if rules.choreography.has(row.skill) { return verdict is :choreography }
+  if not row.is_recognized { return verdict is :unrecognized }
+  skill = rules.skills.get(row.skill) else return false
+  is_new = is_first(routine, position, row.skill)
   match verdict {
     :unrecognized | :choreography => false
-    :repeat(first) => first < position and is_first(routine, first, element.skill)
+    :repeat(first) => first < position and is_first(routine, first, row.skill)
     :counted => is_new and counted.has(skill)
     :group_full => is_new and not counted.has(skill) and loses_to_group(rules, counted, skill)
     :routine_full => is_new
@@ -67,10 +64,8 @@ pub spec fn is_true_verdict(
 
 // Whatever keeps a recognized skill out is worth more, or was recognized before it.
 pub spec fn ties_go_to_first(rules: Rulebook, routine: [Element], counted: [Skill]) -> Bool {
-  every position, element in routine {
-    if element.is_recognized
-        and rules.skills.get(element.skill) is some(skill)
-        and not counted.has(skill) {
+  every position, row in routine {
+    if row.is_recognized and rules.skills.get(row.skill) is some(skill) and not counted.has(skill) {
       every rival in counted {
         if stands_in_way(rules, counted, rival, skill) {
           rival.value > skill.value

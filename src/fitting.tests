@@ -1,4 +1,4 @@
-import ./helpers { beam_rules }
+import ./helpers { small_rules }
 import ./rulebook { Step, Value }
 
 const acro = Step { group: "acro" }
@@ -8,15 +8,15 @@ fn rule(name: Str, bonus: Value, steps: [Step]) -> ConnectionRule {
   ConnectionRule { name, bonus, steps }
 }
 
-// The name of the rule that these skills get, when the beam's rulebook has these rules.
+// The name of the rule that these skills get, when these are added to `small_rules`.
 fn chosen(listed: [ConnectionRule], skills: Str) -> Text? {
-  var rules = beam_rules()
+  var rules = small_rules()
   for each_rule in listed { rules.add_connection_rule(each_rule) }
   rule_for(rules, skills.words().map(name => copy name))?.name
 }
 
 fn fitting_skills(step: Step) -> List<Text> {
-  beam_rules().skills
+  small_rules().skills
     .keys()
     .filter(name => chosen([rule("r", 0.1, [anything, step])], "turn {name}") == "r")
 }

@@ -1,7 +1,8 @@
 import ./routine { Element }
 import ./rulebook { Cap, Connection, ConnectionRule, ConnectionsPay, Rulebook, Skill, Step, Value }
 
-pub fn beam_rules(
+// Five skills in two groups, with three connections.
+pub fn small_rules(
   overall: Cap = none,
   acro: Cap = none,
   dance: Cap = none,

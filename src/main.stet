@@ -35,9 +35,9 @@ fn read_routine(file: cli.File?) -> List<Element> {
 
 fn run(options: Options) {
   rules = read_rulebook(options.rules)
-  elements = read_routine(options.routine)
-  score = scoring.score(rules, elements) catch e { fail Failure.invalid("{e}") }
-  io.with_stdout(printer => printer(report.render(rules, elements, score))) catch e {
+  rows = read_routine(options.routine)
+  score = scoring.score(rules, rows) catch e { fail Failure.invalid("{e}") }
+  io.with_stdout(printer => printer(report.render(rules, rows, score))) catch e {
     fail Failure.write_failed("the output is incomplete: {e.text()}")
   }
 }

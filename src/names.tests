@@ -1,8 +1,8 @@
-import ./helpers { beam_rules, perform, with_pose }
+import ./helpers { small_rules, perform, with_pose }
 
 test "only a recognized element has to be in the table" {
-  expect check_names(beam_rules(), perform("wobble?")) succeeds
-  expect check_names(beam_rules(), perform("tuck wobble")) fails UnknownSkill {
+  expect check_names(small_rules(), perform("wobble?")) succeeds
+  expect check_names(small_rules(), perform("tuck wobble")) fails UnknownSkill {
     position: 1,
     number: 2,
     skill: "wobble",
@@ -10,7 +10,7 @@ test "only a recognized element has to be in the table" {
 }
 
 test "another spelling of choreography is refused, however it's marked" {
-  var rules = with_pose(beam_rules())
+  var rules = with_pose(small_rules())
   rules.add_choreography("Lift-off")
   (name, listed) = each(("Pose", "pose"), ("po\u{200b}se", "pose"), ("l\u{131}ft–off", "Lift-off"))
   routine = perform("pose turn {name}{each("", "+", "?", "?+")}")
@@ -21,7 +21,7 @@ test "another spelling of choreography is refused, however it's marked" {
 }
 
 test "the first wrong name is reported, and an unknown skill is numbered without choreography" {
-  rules = with_pose(beam_rules())
+  rules = with_pose(small_rules())
   expect check_names(rules, perform("Pose? twist POSE")) fails MisspelledChoreography {
     position: 0,
     ..,

@@ -11,16 +11,14 @@ import ./scoring { Score }
 pub fn render(rules: Rulebook, routine: [Element], score: Score) -> Text {
   require score.verdicts.size == routine.size
   require routine.all(
-    element => not element.is_recognized
-      or rules.skills.has(element.skill)
-      or rules.choreography.has(element.skill)
+    row => not row.is_recognized or rules.skills.has(row.skill) or rules.choreography.has(row.skill)
   )
 
   numbering = Numbering(score.verdicts, verdict => verdict is not :choreography)
   var sections = List<Text>()
   if score.verdicts.any(verdict => verdict is not :choreography) {
-    rows = element_rows(rules, routine, score, numbering)
-    sections.push(unicode.format_table(rows, [:right, :left, :left, :right]))
+    lines = element_lines(rules, routine, score, numbering)
+    sections.push(unicode.format_table(lines, [:right, :left, :left, :right]))
   }
 
   if not score.attempts.is_empty() { sections.push(connection_table(score, numbering)) }
@@ -32,7 +30,7 @@ spec fn elements_in(verdicts: [Verdict]) -> Int {
   verdicts.count(verdict => verdict is not :choreography)
 }
 
-fn element_rows(
+fn element_lines(
   rules: Rulebook,
   routine: [Element],
   score: Score,
@@ -43,40 +41,40 @@ fn element_rows(
     count == elements_in(score.verdicts[..end])
   }
 
-  // Below the heading there's a row for each element and no other, and its number leads to it.
+  // Below the heading there's a line for each element and no other, and its number leads to it.
   claim result.size == 1 + elements_in(score.verdicts)
-  claim every position, element in routine {
+  claim every position, row in routine {
     score.verdicts[position] is :choreography
-      or is_row_for(result, numbering.number(position), element)
+      or is_line_for(result, numbering.number(position), row)
   }
 
-  var rows: List<List<Text>> = [["#", "Element", "Group", "Value", "Result"]]
-  for position, element in routine {
-    invariant rows.size == 1 + elements_in(score.verdicts[..position])
+  var lines: List<List<Text>> = [["#", "Element", "Group", "Value", "Result"]]
+  for position, row in routine {
+    invariant lines.size == 1 + elements_in(score.verdicts[..position])
     invariant every earlier in 0..position {
       score.verdicts[earlier] is :choreography
-        or is_row_for(rows, numbering.number(earlier), routine[earlier])
+        or is_line_for(lines, numbering.number(earlier), routine[earlier])
     }
 
     // An unrecognized element needn't be in the table.
-    (group, value): (Text, Text) = match rules.skills.get(element.skill) {
+    (group, value): (Text, Text) = match rules.skills.get(row.skill) {
       some(skill) => (skill.group, "{skill.value}")
       none => ("-", "-")
     }
 
     result = verdict_text(score.verdicts[position], group, numbering) else continue
-    rows.push(["{numbering.number(position)}", element.skill, group, value, result])
+    lines.push(["{numbering.number(position)}", row.skill, group, value, result])
   }
 
-  rows
+  lines
 }
 
-// That many rows below the heading, the table has this number and this element's name.
-spec fn is_row_for(rows: [List<Text>], number: Size, element: Element) -> Bool {
-  1 <= number < rows.size
-    and rows[number].size >= 2
-    and rows[number][0] == "{number}"
-    and rows[number][1] == element.skill
+// That many lines below the heading, the table has this number and this row's name.
+spec fn is_line_for(lines: [List<Text>], number: Size, row: Element) -> Bool {
+  1 <= number < lines.size
+    and lines[number].size >= 2
+    and lines[number][0] == "{number}"
+    and lines[number][1] == row.skill
 }
 
 // Choreography has no line, and so no text.
@@ -104,12 +102,12 @@ claim every group: Text {
 }
 
 fn connection_table(score: Score, numbering: Numbering) -> Text {
-  var rows: List<List<Text>> = [["#", "Connection", "Bonus", "Result"]]
+  var lines: List<List<Text>> = [["#", "Connection", "Bonus", "Result"]]
   for attempt in score.attempts {
     connection = attempt.connection
     size = connection.skills.size
     result = outcome_text(attempt.outcome, size, numbering)
-    rows.push([
+    lines.push([
       span(attempt.start, size, numbering),
       attempt_name(attempt),
       "{connection.bonus}",
@@ -117,7 +115,7 @@ fn connection_table(score: Score, numbering: Numbering) -> Text {
     ])
   }
 
-  unicode.format_table(rows, [:right, :left, :right])
+  unicode.format_table(lines, [:right, :left, :right])
 }
 
 fn attempt_name(attempt: Attempt) -> Text {
@@ -143,11 +141,11 @@ fn span(start: Size, size: Size, numbering: Numbering) -> Text {
 }
 
 fn totals(score: Score) -> Text {
-  rows: List<List<Text>> = [
+  lines: List<List<Text>> = [
     ["Elements", "{score.element_total}"],
     ["Connections", "{score.connection_total}"],
     ["Difficulty", "{score.difficulty}"],
   ]
 
-  unicode.format_table(rows, [:left, :right])
+  unicode.format_table(lines, [:left, :right])
 }

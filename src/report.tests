@@ -1,6 +1,6 @@
 import sim
 import tasks
-import ./helpers { any_skills, beam_rules, perform, with_pose }
+import ./helpers { any_skills, small_rules, perform, with_pose }
 import ./rulebook { Cap, Skill }
 
 fn report(rules: Rulebook, shorthand: Str) -> Text {
@@ -9,7 +9,7 @@ fn report(rules: Rulebook, shorthand: Str) -> Text {
 }
 
 test "every kind of verdict is explained" {
-  expect report(beam_rules(overall: 2, acro: 1), "turn tuck leap layout wobble? leap") == """
+  expect report(small_rules(overall: 2, acro: 1), "turn tuck leap layout wobble? leap") == """
     #  Element  Group  Value  Result
     1  turn     dance  0.100  not counted: squeezed out by the overall cap
     2  tuck     acro   0.300  not counted: squeezed out by the acro group's cap
@@ -26,7 +26,7 @@ test "every kind of verdict is explained" {
 }
 
 test "every outcome of a connection is explained" {
-  expect report(beam_rules(), "flic flic+ flic+ flic+ layout?").ends_with("""
+  expect report(small_rules(), "flic flic+ flic+ flic+ layout?").ends_with("""
       #  Connection     Bonus  Result
     1-2  flic + flic    0.050  not earned: pause after element 1
     2-3  flic + flic    0.050  earned
@@ -41,7 +41,7 @@ test "every outcome of a connection is explained" {
 }
 
 test "a repeated connection names all the elements that earned it" {
-  expect report(beam_rules(), "turn leap+ flic+ layout leap+ flic+ layout").contains("""
+  expect report(small_rules(), "turn leap+ flic+ layout leap+ flic+ layout").contains("""
       #  Connection            Bonus  Result
     2-4  leap + flic + layout  0.100  earned
     3-4  flic + layout         0.200  earned
@@ -52,7 +52,7 @@ test "a repeated connection names all the elements that earned it" {
 }
 
 test "a stretch that gets a rule is shown with its skills and the rule's name" {
-  var rules = beam_rules()
+  var rules = small_rules()
   rules.add_connection_rule(any_skills("pair", 2))
   expect report(rules, "flic+ layout+ leap layout+ leap").contains("""
       #  Connection            Bonus  Result
@@ -65,28 +65,28 @@ test "a stretch that gets a rule is shown with its skills and the rule's name" {
 }
 
 test "a rule's name can't send control characters to the terminal, or add a line" {
-  var rules = beam_rules()
+  var rules = small_rules()
   rules.add_connection_rule(any_skills("\u{1b}[2J\nDifficulty 9", 2))
   printed = report(rules, "turn+ leap")
   expect not printed.contains("\u{1b}") and not printed.contains("\nDifficulty 9")
 }
 
 test "an empty routine has only its totals" {
-  expect report(beam_rules(), "") == "Elements     0.000\nConnections  0.000\nDifficulty   0.000\n"
+  expect report(small_rules(), "") == "Elements     0.000\nConnections  0.000\nDifficulty   0.000\n"
 }
 
 test "choreography has no line, and every number leaves it out" {
-  rules = with_pose(beam_rules())
+  rules = with_pose(small_rules())
   expect report(rules, "pose turn pose? flic flic+ flic+ flic+ layout? pose+ pose turn pose")
-    == report(beam_rules(), "turn flic flic+ flic+ flic+ layout? turn")
+    == report(small_rules(), "turn flic flic+ flic+ flic+ layout? turn")
 }
 
 test "a routine of only choreography has an empty one's report" {
-  expect report(with_pose(beam_rules()), "pose+ pose?") == report(beam_rules(), "")
+  expect report(with_pose(small_rules()), "pose+ pose?") == report(small_rules(), "")
 }
 
 test "a name can't send control characters to the terminal" {
-  expect not report(beam_rules(), "\u{1b}[2J?").contains("\u{1b}")
+  expect not report(small_rules(), "\u{1b}[2J?").contains("\u{1b}")
 }
 
 // The reason that a skill of this group is given when one of the two caps has no room.
@@ -104,7 +104,7 @@ test "the cap of a group named \"overall\" isn't given as the routine's" {
 
 test "a score isn't laid out under rules that lack its skills" {
   routine = perform("flic+ layout")
-  score = scoring.score(beam_rules(acro: 1), routine)
+  score = scoring.score(small_rules(acro: 1), routine)
   sim.allow_panics(1)
   expect tasks.isolated(() => render(Rulebook(none), routine, score)) fails _
 }

@@ -1,4 +1,4 @@
-// Reads a routine from CSV, with a row for each element, as in examples/routine.csv.
+// Reads a routine from CSV, as in examples/routine.csv. A row is an element or choreography.
 //
 // `csv.decode` won't do, since it refuses a row of spaces, and a repeated heading that isn't used.
 import csv
@@ -25,20 +25,20 @@ pub fn parse(source: Str) -> List<Element> {
   recognized = header.column("recognized")
   flows_into_next = header.column("flows_into_next")
 
-  var elements = List<Element>()
+  var routine = List<Element>()
   for row in rows[1..] {
     if row.cells.size != header.cells.size {
       fail csv.ParseError { line: row.line, kind: :wrong_cell_count }
     }
 
-    elements.push(Element {
+    routine.push(Element {
       skill: row.cells[skill],
       is_recognized: row.mark(header, recognized),
       flows_into_next: row.mark(header, flows_into_next),
     })
   }
 
-  elements
+  routine
 }
 
 // The rows that aren't blank, without the spaces around their cells.

@@ -1,4 +1,4 @@
-// The library's entry point: scores a routine's difficulty under a rulebook.
+// Scores a routine's difficulty under a rulebook, from its elements and its connections.
 import ./connections {
   Attempt, are_in_order, bonuses_due, bonuses_earned, has_right_bonus, is_true_attempt,
   lists_every_attempt, lists_every_stretch,
@@ -42,7 +42,7 @@ pub fn score(rules: Rulebook, routine: [Element]) -> Score {
     }
   }
 
-  // Each element has a verdict, and it's true.
+  // Each row has a verdict, and it's true.
   claim if succeeds {
     result.verdicts.size == routine.size and every position, verdict in result.verdicts {
       is_true_verdict(rules, routine, result.counted, position, verdict)

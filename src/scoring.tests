@@ -1,35 +1,35 @@
-import ./helpers { any_skills, beam_rules, perform, with_pose }
+import ./helpers { any_skills, small_rules, perform, with_pose }
 import ./model { Flaw, Move, Pattern, Phrase, Series, World }
 import ./rulebook { Connection, ConnectionsPay, Value }
 
 test "the difficulty is the counted values plus the bonuses" {
-  result = score(beam_rules(), perform("leap+ flic+ layout turn"))
+  result = score(small_rules(), perform("leap+ flic+ layout turn"))
   expect (result.element_total, result.connection_total, result.difficulty) == (1.1, 0.3, 1.4)
-  expect score(beam_rules(), perform("")).difficulty == 0
+  expect score(small_rules(), perform("")).difficulty == 0
 }
 
 test "a repeat completes a connection" {
-  result = score(beam_rules(), perform("layout flic+ layout"))
+  result = score(small_rules(), perform("layout flic+ layout"))
   expect result.verdicts == [:counted, :counted, :repeat(0)]
   expect (result.element_total, result.connection_total) == (0.7, 0.2)
 }
 
 test "an element that a cap squeezed out completes a connection" {
-  result = score(beam_rules(acro: 1), perform("flic+ layout"))
+  result = score(small_rules(acro: 1), perform("flic+ layout"))
   expect result.verdicts == [:group_full, :counted]
   expect (result.element_total, result.connection_total) == (0.5, 0.2)
-  expect score(beam_rules(overall: 0), perform("flic+ layout")).difficulty == 0.2
+  expect score(small_rules(overall: 0), perform("flic+ layout")).difficulty == 0.2
 }
 
 test "an element that doesn't count still stands between its neighbors" {
   middle = each("turn+", "tuck+", "tuck?+")  // Squeezed out, repeated and unrecognized.
-  result = score(beam_rules(dance: 0), perform("tuck flic+ {middle} layout"))
+  result = score(small_rules(dance: 0), perform("tuck flic+ {middle} layout"))
   expect result.verdicts[2] is not :counted
   expect result.connection_total == 0
 }
 
 test "choreography fits no step, and breaks a connection even if every row flows" {
-  var rules = with_pose(beam_rules())
+  var rules = with_pose(small_rules())
   rules.add_connection_rule(any_skills("pair", 2))
   rules.add_connection_rule(any_skills("series", 3))
   result = score(rules, perform("flic+ {each("pose+", "pose", "pose?+", "pose?")} layout"))
@@ -39,14 +39,14 @@ test "choreography fits no step, and breaks a connection even if every row flows
 }
 
 test "choreography around a connection doesn't break it, and inside doesn't use it up" {
-  result = score(with_pose(beam_rules()), perform("flic+ pose+ layout pose? flic+ layout+ pose?"))
+  result = score(with_pose(small_rules()), perform("flic+ pose+ layout pose? flic+ layout+ pose?"))
   expect result.attempts.map(attempt => (attempt.start, attempt.outcome))
     == [(0, :broken(:choreography(0))), (4, :earned)]
 }
 
 test "a repeat and a squeezed-out element complete a rule, which leaves the count alone" {
   routine = perform("layout tuck+ layout")
-  var rules = beam_rules(acro: 1)
+  var rules = small_rules(acro: 1)
   before = score(rules, routine)
   rules.add_connection_rule(any_skills("pair", 2, bonus: 5))
   result = score(rules, routine)
@@ -56,7 +56,7 @@ test "a repeat and a squeezed-out element complete a rule, which leaves the coun
 }
 
 test "rules' bonuses that add up to too much are refused" {
-  var rules = beam_rules(overall: 0)
+  var rules = small_rules(overall: 0)
   most = Value.units(Int.max_value())
   rules.add_connection_rule(any_skills("pair", 2, bonus: most))
   expect score(rules, perform("turn+ leap")).difficulty == most
@@ -64,7 +64,7 @@ test "rules' bonuses that add up to too much are refused" {
 }
 
 test "a score that's too large is refused" {
-  var rules = beam_rules()
+  var rules = small_rules()
   most = Value.units(Int.max_value())
   rules.add_skill(Skill { name: "huge", value: most, group: "acro" })
   rules.add_connection(Connection { skills: ["turn", "turn"], bonus: most })
