@@ -57,8 +57,8 @@
 - In a quoted cell, LF, CR LF and a CR on its own each count as a line break.
 
 ### Mistakes in the rules
-The rules are refused for the first of these that's found. The message gives the name that's at
-fault, unless it's blank, and for a step, its rule's name.
+Besides a name that's listed twice, the rules are refused for any of these. The message is for the
+first mistake that's found. It names any skill, group, rule or choreography that's at fault.
 - A field is unknown or repeated.
 - A skill, a connection or a step names a group or a skill that isn't listed. Choreography counts as
   an unlisted skill there.

@@ -54,6 +54,18 @@ test "the example is scored, from a file or from standard input" with scenarios 
   })
 }
 
+const readme: Str = embed "../README.md"
+const short_rules: Str = embed "../examples/short.json"
+const short_routine: Str = embed "../examples/short.csv"
+
+test "README.md's example runs as shown" with scenarios {
+  result = run_on(short_rules, short_routine)
+  expect (result.exit_code, result.stderr) == (0, "")
+  expect readme.contains("```json\n{short_rules}```")
+  expect readme.contains("```csv\n{short_routine}```")
+  expect readme.contains("```text\n{result.stdout}```")
+}
+
 test "a mistake in the input exits with 1, and prints no score" with scenarios {
   with_tool(() => {
     expect run_command("rules", input: routine_csv(["layout,yes,no", "lay out,yes,no"]))
