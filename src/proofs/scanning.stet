@@ -53,6 +53,15 @@ proof fn due_at_one_more(rules: Rulebook, routine: [Element], target: Target, st
           }
     :ruled(size) => added == stretch_due(rules, routine, start, size)
   }
+
+  if target is :listed(connection) {
+    spec skills = connection.skills
+    spec times = times_performed(routine, skills, start)
+    prove times_performed(routine, skills, start + 1)
+      == times + if is_performed(routine, skills, start) { 1 } else { 0 }
+    prove (times == 0) == every earlier in 0..start { not is_performed(routine, skills, earlier) }
+    prove if is_performed(routine, skills, start) { is_attempted(rules, routine, skills, start) }
+  }
 }
 
 // If the scan looks for the skills at `start`, it found them wherever they were performed.
