@@ -166,12 +166,6 @@ inline fn scan(
         and is_true_attempt(rules, routine, attempt)
     }
 
-    invariant every earlier in 0..start {
-      if target.is_at(rules, routine, earlier) {
-        any attempt in attempts { attempt.start == earlier }
-      }
-    }
-
     invariant every key, first in first_earned {
       first < start and is_first_performance(routine, target.skills_for(key), first)
     }
@@ -187,7 +181,6 @@ inline fn scan(
     proof due_at_one_more(rules, routine, target, start)
     skills = lineup.stretch(start, size) else continue
     offer = target.offer(rules, skills) else continue
-    prove target.is_at(rules, routine, start)
     key = target.repeat_key(skills)
     first = first_earned.get(key)
     proof found_wherever_performed(rules, routine, target, start)

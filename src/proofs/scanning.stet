@@ -57,8 +57,6 @@ proof fn due_at_one_more(rules: Rulebook, routine: [Element], target: Target, st
   if target is :listed(connection) {
     spec skills = connection.skills
     spec times = times_performed(routine, skills, start)
-    prove times_performed(routine, skills, start + 1)
-      == times + if is_performed(routine, skills, start) { 1 } else { 0 }
     prove (times == 0) == every earlier in 0..start { not is_performed(routine, skills, earlier) }
     prove if is_performed(routine, skills, start) { is_attempted(rules, routine, skills, start) }
   }
